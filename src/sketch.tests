@@ -1,0 +1,35 @@
+// Lets tests draw their ice: # is flat, : is weak, ^ is a ridge, and anything else is water.
+import ./geometry { Square, parse_square }
+import ./ice { Pack }
+
+pub fn square(name: Str) -> Square { parse_square(name) else panic("not a square: {name}") }
+
+// The sketch's first character is in row a, at `first_column`, which counts from 1.
+pub fn pack_of(rows: [Str], first_column: Int = 1) -> Pack {
+  var pack = Pack.new()
+  for row, line in rows {
+    for offset, symbol in line.bytes {
+      at = Square { column: first_column - 1 + offset, row }
+      match symbol {
+        '#' => pack.freeze(at, :flat)
+        ':' => pack.freeze(at, :weak)
+        '^' => pack.freeze(at, :ridge)
+        else => {}
+      }
+    }
+  }
+
+  pack
+}
+
+pub fn floe_count(pack: Pack) -> Int {
+  var seen = Set<Square>(), count = 0
+  for at, _ in pack.squares {
+    if not seen.has(at) {
+      seen.add_all(pack.floe(at))
+      count += 1
+    }
+  }
+
+  count
+}
