@@ -10,6 +10,12 @@ pub table Direction | east_by: Int | south_by: Int {
   west              | -1           | 0
 }
 
+// The direction in which the lanes of a wave are counted, at right angles to its travel.
+pub table Direction.across(self) -> Direction {
+  :north or :south => :east
+  :east or :west   => :south
+}
+
 // Both numbers count from 0, at the sea's north-west corner. A square may lie outside the sea.
 pub data Square { column: Int, row: Int }
 
@@ -24,6 +30,11 @@ pub fn Square.neighbors(self) -> [Square; 4] {
 // Counts steps north, east, south and west. Nothing moves diagonally.
 pub fn Square.distance(self, other: Square) -> Int {
   (@column - other.column).abs() + (@row - other.row).abs()
+}
+
+// How far the square lies in a direction, from the sea's north-west corner.
+pub fn Square.along(self, direction: Direction) -> Int {
+  @column * direction.east_by + @row * direction.south_by
 }
 
 pub fn Square.is_at_sea(self) -> Bool { 0 <= @column < sea_columns and 0 <= @row < sea_rows }

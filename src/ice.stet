@@ -44,12 +44,18 @@ pub fn Pack.floe(self, start: Square) -> Set<Square> {
   spread(start, square => square.neighbors().filter(next => @has_ice(next)))
 }
 
+pub fn Pack.weak_line(self, start: Square) -> Set<Square> {
+  require @at(start) == :weak
+
+  spread(start, square => square.neighbors().filter(next => @at(next) == :weak))
+}
+
 // Crumbles the whole weak line that passes through `start`, and returns the squares that it
 // covered.
 pub fn Pack.crack(edit self, start: Square) -> Set<Square> {
   require @at(start) == :weak
 
-  line = spread(start, square => square.neighbors().filter(next => @at(next) == :weak))
+  line = @weak_line(start)
   @squares.retain((square, _) => not line.has(square))
   line
 }

@@ -1,0 +1,155 @@
+// How finished runs become waves, and what a wave does to the ice and the seal.
+import ./geometry { Direction, Square }
+import ./ice { Pack, carried }
+
+pub const reach = 4          // How many squares a wave rolls on, past the orcas.
+pub const ridge_shelter = 2  // The height that each ridge takes from its lane.
+pub const cracking_height = 2
+pub const seal_grip = 1           // The height that the seal can hold on against.
+pub const squares_per_height = 6  // Each full 6 squares of a floe resist 1 of a wave's height.
+
+// The end of one orca's run. `lift` is the height that it adds to a wave.
+pub data Finish { at: Square, direction: Direction, lift: Int }
+
+// The runs that raised a wave, in the order of their lanes.
+pub type Wave { pub readonly finishes: List<Finish> } where finishes.size > 0
+
+fn are_abreast(left: Finish, right: Finish) -> Bool {
+  left.direction == right.direction and right.at == left.at.step(left.direction.across())
+}
+
+// Takes the runs that ended in one turn, and joins those that ended side by side.
+pub fn combine(finishes: [Finish]) -> List<Wave> {
+  in_order = finishes.sorted_by(finish => {
+    direction = finish.direction
+    (Int(direction), finish.at.along(direction), finish.at.along(direction.across()))
+  })
+
+  var waves = List<Wave>()
+  for finish in in_order {
+    if edit waves.last() is some(wave)
+        and are_abreast(wave.finishes[wave.finishes.size - 1], finish) {
+      wave.finishes.push(finish)
+    } else {
+      waves.push(Wave { finishes: [finish] })
+    }
+  }
+
+  waves
+}
+
+pub fn Wave.direction(self) -> Direction { @finishes[0].direction }
+
+pub fn Wave.height(self) -> Int { @finishes.sum(finish => finish.lift) }
+
+// The squares that the wave rolls over: the orcas' lanes, and one more on each side.
+pub fn Wave.squares(self) -> List<Square> {
+  var squares = List<Square>()
+  for ahead in 1..=reach {
+    for lane in -1..=@finishes.size {
+      squares.push(@finishes[0].at.step(@direction().across(), lane).step(@direction(), ahead))
+    }
+  }
+
+  squares
+}
+
+// What's left of the wave on a square, after the ridges on the way there and any that's on it.
+pub fn Wave.height_at(self, pack: Pack, square: Square) -> Int {
+  direction = @direction()
+  origin = @finishes[0].at
+  ahead = square.along(direction) - origin.along(direction)
+  lane = square.along(direction.across()) - origin.along(direction.across())
+  if not (1 <= ahead <= reach and -1 <= lane <= @finishes.size) { return 0 }
+
+  var height = @height()
+  for back in 0..ahead {
+    if pack.at(square.step(direction, -back)) == :ridge { height -= ridge_shelter }
+  }
+
+  max(height, 0)
+}
+
+// Returns where the wave leaves the seal, which may be in the water or ashore.
+fn Wave.slide(self, pack: Pack, seal: Square) -> Square {
+  var at = seal
+  for _ in seal_grip..@height_at(pack, seal) {
+    next = at.step(@direction())
+    is_cliff = not next.is_at_sea() and not next.is_ashore()
+    if is_cliff or pack.at(next) == :ridge { break }
+    at = next
+    if not pack.has_ice(at) { break }
+  }
+
+  at
+}
+
+fn Wave.cracks(self, pack: Pack, square: Square) -> Bool {
+  pack.at(square) == :weak and @height_at(pack, square) >= cracking_height
+}
+
+// What a wave did. `washed` is how many squares the seal slid, and `seal` is where it ended up.
+pub data Impact { wave: Wave, washed: Int, seal: Square, cracked_lines: Int, pushed_floes: Int }
+
+// The wave washes the seal along, then cracks the ice, and then pushes the pieces.
+pub fn Wave.strike(self, edit pack: Pack, seal: Square) -> Impact {
+  landing = @slide(pack, seal)
+  var impact = Impact {
+    wave: self,
+    washed: seal.distance(landing),
+    seal: landing,
+    cracked_lines: 0,
+    pushed_floes: 0,
+  }
+
+  for square in @squares() {
+    if @cracks(pack, square) {
+      _ = pack.crack(square)
+      impact.cracked_lines += 1
+    }
+  }
+
+  // A seal that's in the water stays where it fell, and no ice is pushed over it.
+  if pack.has_ice(landing) {
+    impact.pushed_floes = @push_floes(edit pack, edit impact.seal)
+  }
+
+  impact
+}
+
+// A floe that the wave has hit, known by one of its squares, and how far the wave drives it.
+data Hit { square: Square, distance: Int }
+
+fn Wave.hits(self, pack: Pack) -> List<Hit> {
+  squares = @squares()
+  var hits = List<Hit>(), seen = Set<Square>()
+  for square in squares {
+    if not pack.has_ice(square) or seen.has(square) { continue }
+    floe = pack.floe(square)
+    seen.add_all(floe)
+
+    var height = 0
+    for part in floe { height = max(height, @height_at(pack, part)) }
+    hits.push(Hit { square, distance: height - floe.size / squares_per_height })
+  }
+
+  hits
+}
+
+// Returns how many of the floes that were hit gave way.
+fn Wave.push_floes(self, edit pack: Pack, edit seal: Square) -> Int {
+  var hits = @hits(pack), pushed = 0
+
+  // The far floes go first, to make room for the near ones.
+  for index in reverse 0..hits.size {
+    for step in 0..hits[index].distance {
+      raft = pack.push(hits[index].square, @direction())
+      if raft.is_empty() { break }
+      if step == 0 { pushed += 1 }
+      seal = carried(seal, raft, @direction())
+      for edit hit in hits { hit.square = carried(hit.square, raft, @direction()) }
+    }
+  }
+
+  pushed
+}

@@ -1,0 +1,71 @@
+import ./sketch { pack_of, square }
+
+fn finish(name: Str, direction: Direction = :east, lift: Int = 1) -> Finish {
+  Finish { at: square(name), direction, lift }
+}
+
+fn heights(finishes: [Finish]) -> List<Int> {
+  combine(finishes).map(wave => wave.height()).sorted()
+}
+
+// An eastward wave from column 1, with an orca in each of these rows.
+fn wave_from(rows: Str) -> Wave { combine(rows.char_list().map(row => finish("{row}1")))[0] }
+
+test "orcas that finish side by side raise one wave, in whatever order they're listed" {
+  expect heights([finish("c5"), finish("a5"), finish("b5")]) == [3]
+  expect heights([finish("c5", :north, lift: 2), finish("c4", :north)]) == [3]
+  expect heights([finish("a5"), finish("b5"), finish("d5")]) == [1, 2]
+}
+
+test "orcas that are staggered, apart, in file or at odds raise separate waves" {
+  other = each(finish("b6"), finish("c5"), finish("a6"), finish("b5", :west), finish("b5", :south))
+  expect heights([finish("a5"), other]) == [1, 1]
+}
+
+test "a wave covers its orcas' lanes and one on each side, as far as it reaches" {
+  direction = each(Direction.all)
+  wave = combine([Finish { at: square("g20"), direction, lift: 1 }])[0]
+  expect wave.squares().size == 3 * 4
+  for column in 10..30 {
+    for row in 0..13 {
+      at = Square { column, row }
+      expect wave.height_at(Pack.new(), at) == if wave.squares().has(at) { 1 } else { 0 }
+    }
+  }
+}
+
+test "the seal slides one square less than the wave's height" {
+  (rows, washed) = each(("b", 0), ("ab", 1), ("abc", 2))
+  var pack = pack_of([".########", ".########", ".########"])
+  impact = wave_from(rows).strike(edit pack, square("b2"))
+  expect impact.washed == washed and impact.seal == square("b2").step(:east, washed)
+}
+
+test "a ridge shelters the seal from in front, and stops it from behind" {
+  (row, washed) = each((".^###", 0), (".#^##", 0), (".###^", 1), ("^####", 2))
+  var pack = pack_of([row])
+  expect wave_from("abc").strike(edit pack, square("a3")).washed == washed
+}
+
+test "the seal falls into the first water that it slides to" {
+  var pack = pack_of([".##.##"])
+  expect wave_from("abc").strike(edit pack, square("a3")).seal == square("a4")
+  expect not pack.has_ice(square("a4"))
+}
+
+test "a lone orca's wave can't crack the ice, and a pair's cracks it beyond the wave" {
+  rows = [".###:###", ".###:###", ".###:###", ".###:###", ".###:###", ".###:###"]
+  var pack = pack_of(rows)
+  expect wave_from("a").strike(edit pack, square("f5")).cracked_lines == 0
+  expect pack.squares == pack_of(rows).squares
+
+  impact = wave_from("ab").strike(edit pack, square("f5"))
+  expect impact.cracked_lines == 1 and not pack.has_ice(impact.seal)
+}
+
+test "small fragments go farther than large ones, and the seal rides along" {
+  var pack = pack_of([".##:#", ".##:#", ".##:.", ".....", ".#..."])
+  impact = wave_from("ab").strike(edit pack, square("a2"))
+  expect pack.squares == pack_of(["..##..#", "..##..#", "..##...", ".......", ".#....."]).squares
+  expect impact.seal == square("a4") and impact.pushed_floes == 2
+}
