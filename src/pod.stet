@@ -1,0 +1,133 @@
+// The three orcas, and the orders that they take.
+import ./geometry { Direction, Square }
+import ./ice { Pack }
+import ./waves { Finish }
+
+pub const pod_size = 3
+pub const names: [Char; pod_size] = ['X', 'Y', 'Z']
+pub const full_breath = 6  // A run costs one breath for each square.
+pub const swim_range = 5
+pub const shortest_run = 2
+pub const run_speed = 3  // A run that's longer than this takes two turns.
+
+pub type Breath = Int where 0 <= it <= full_breath
+
+// What's left of a long run after its first turn.
+pub data Charge { direction: Direction, squares_left: Int }
+
+pub data Orca { at: Square, breath: Breath = full_breath, charge: Charge? = none }
+
+pub type Pod = [Orca; pod_size]
+
+// Any order but `carry_on` breaks off a long run.
+pub type Order = breathe | swim(Square) | run(direction: Direction, length: Int) | carry_on
+
+pub type Orders = [Order; pod_size]
+
+pub type Obstacle =
+  | too_far(Square)
+  | no_open_water(Square)
+  | too_short
+  | out_of_breath(length: Int, breath: Int)
+  | no_room(Square)
+  | not_running
+  | crowded(Square)
+
+pub data Refusal { orca: Int, obstacle: Obstacle }
+
+// Returns the first square of a run that isn't open water.
+pub fn first_blocked(pack: Pack, from: Square, direction: Direction, length: Int) -> Square? {
+  for ahead in 1..=length {
+    square = from.step(direction, ahead)
+    if not pack.is_open_water(square) { return square }
+  }
+
+  none
+}
+
+pub fn Orca.obstacle(self, order: Order, pack: Pack) -> Obstacle? {
+  match order {
+    :breathe => none
+    :swim(to) => {
+      if @at.distance(to) > swim_range { return :too_far(to) }
+      if pack.is_open_water(to) { none } else { :no_open_water(to) }
+    }
+    :run(direction, length) => {
+      if length < shortest_run { return :too_short }
+      if length > @breath { return :out_of_breath(length, @breath) }
+      :no_room(try first_blocked(pack, @at, direction, length))
+    }
+    :carry_on => {
+      charge = @charge else return :not_running
+      :no_room(try first_blocked(pack, @at, charge.direction, charge.squares_left))
+    }
+  }
+}
+
+// What an orca does if it's given no order.
+pub fn Orca.default_order(self, pack: Pack) -> Order {
+  if @obstacle(:carry_on, pack) is none { :carry_on } else { :breathe }
+}
+
+// Where the order leaves the orca at the end of this turn.
+fn Orca.destination(self, order: Order) -> Square {
+  match order {
+    :breathe => @at
+    :swim(to) => to
+    :run(direction, length) => @at.step(direction, min(length, run_speed))
+    :carry_on => {
+      charge = @charge else panic("the order to carry on was checked")
+      @at.step(charge.direction, charge.squares_left)
+    }
+  }
+}
+
+// The orcas all move at once and can dive past each other, but can't stop on the same square.
+pub fn refusal(pod: Pod, orders: Orders, pack: Pack) -> Refusal? {
+  for index, orca in pod {
+    if orca.obstacle(orders[index], pack) is some(obstacle) {
+      return Refusal { orca: index, obstacle }
+    }
+  }
+
+  for index, orca in pod {
+    to = orca.destination(orders[index])
+    for other in 0..index {
+      if pod[other].destination(orders[other]) == to {
+        return Refusal { orca: index, obstacle: :crowded(to) }
+      }
+    }
+  }
+
+  none
+}
+
+// Returns the end of the orca's run, if it finishes one.
+fn Orca.obey(edit self, order: Order, pack: Pack) -> Finish? {
+  @at = @destination(order)
+  charge = @charge.take()
+  match order {
+    :breathe => if pack.is_open_water(@at) { @breath = full_breath }
+    :swim(_) => {}
+    :run(direction, length) => {
+      @breath -= length
+      if length <= run_speed { return Finish { at: @at, direction, lift: 1 } }
+      @charge = Charge { direction, squares_left: length - run_speed }
+    }
+    :carry_on => return Finish { at: @at, direction: (try charge).direction, lift: 2 }
+  }
+
+  none
+}
+
+// Carries out one turn's orders, and returns the runs that finish in it.
+pub fn obey(edit pod: Pod, orders: Orders, pack: Pack) -> List<Finish> {
+  if refusal(pod, orders, pack) is some(reason) { fail reason }
+
+  var finishes = List<Finish>()
+  for index in 0..pod_size {
+    if pod[index].obey(orders[index], pack) is some(finish) { finishes.push(finish) }
+  }
+
+  finishes
+}
