@@ -1,9 +1,5 @@
-import ./sketch { pack_of, square }
+import ./sketch { pack_of, pod_at, square }
 import ./waves
-
-fn pod_at(x: Str, y: Str, z: Str) -> Pod {
-  [Orca { at: square(x) }, Orca { at: square(y) }, Orca { at: square(z) }]
-}
 
 fn heights(edit pod: Pod, orders: Orders) -> List<Int> {
   waves.combine(obey(edit pod, orders, Pack.new())).map(wave => wave.height())

@@ -1,6 +1,7 @@
 // Lets tests draw their ice: # is flat, : is weak, ^ is a ridge, and anything else is water.
 import ./geometry { Square, parse_square }
 import ./ice { Pack }
+import ./pod { Orca, Pod }
 
 pub fn square(name: Str) -> Square { parse_square(name) else panic("not a square: {name}") }
 
@@ -32,4 +33,8 @@ pub fn floe_count(pack: Pack) -> Int {
   }
 
   count
+}
+
+pub fn pod_at(x: Str, y: Str, z: Str) -> Pod {
+  [Orca { at: square(x) }, Orca { at: square(y) }, Orca { at: square(z) }]
 }

@@ -1,0 +1,60 @@
+// The state of a chase, and the two kinds of turn that change it.
+import ./geometry { Square }
+import ./ice { Pack }
+import ./pod { Orders, Pod }
+import ./seal
+import ./waves { Impact }
+
+pub type Side = orcas | seal
+pub type Ending = shore | splash
+
+pub type Game {
+  pub readonly pack: Pack,
+  pub readonly pod: Pod,
+  pub readonly seal: Square,
+  pub readonly to_move: Side = :orcas,
+  pub readonly round: Int = 1,
+}
+
+pub fn Game.new(take pack: Pack, orcas: Pod, seal_at: Square) -> Game {
+  Game { pack, pod: orcas, seal: seal_at }
+}
+
+pub fn Game.ending(self) -> Ending? {
+  if @seal.is_ashore() { :shore } else if @pack.has_ice(@seal) { none } else { :splash }
+}
+
+// Returns what each wave did, in order.
+pub fn Game.move_orcas(edit self, orders: Orders) -> List<Impact> {
+  require @ending() is none and @to_move == :orcas
+
+  finishes = pod.obey(edit @pod, orders, @pack)
+  var impacts = List<Impact>()
+  for wave in waves.combine(finishes) {
+    impact = wave.strike(edit @pack, @seal)
+    @seal = impact.seal
+    impacts.push(impact)
+    if @ending() is not none { break }
+  }
+
+  @to_move = :seal
+  impacts
+}
+
+pub fn Game.move_seal(edit self, move: seal.Move) {
+  require @ending() is none and @to_move == :seal
+
+  match move {
+    :go(to) => {
+      if seal.refusal(@pack, @pod, @seal, to) is some(reason) { fail reason }
+      @seal = to
+    }
+    :drift => {
+      if @pack.push(@seal, :east).is_empty() { fail seal.Refusal.floe_stuck }
+      @seal = @seal.step(:east)
+    }
+  }
+
+  @to_move = :orcas
+  if @ending() is none { @round += 1 }
+}

@@ -1,0 +1,60 @@
+import ./sketch { pack_of, pod_at, square }
+
+// A game in which the seal is to move.
+fn seal_turn(rows: [Str], seal_at: Str, orca_at: Str = "m1", first_column: Int = 1) -> Game {
+  pack = pack_of(rows, first_column)
+  Game { pack, pod: pod_at(orca_at, "m2", "m3"), seal: square(seal_at), to_move: :seal }
+}
+
+test "the seal can stay, crawl, climb a ridge or leap a square of water" {
+  var game = seal_turn(["#.##^#", ".#.#.."], "a3")
+  to = square(each("a3", "a4", "a5", "b4", "a1", "b2"))
+  game.move_seal(:go(to))
+  expect game.seal == to and game.to_move == :orcas and game.round == 2
+}
+
+test "the seal can't go far, into the water, over a ridge or over an orca" {
+  cases: List<(Str, seal.Refusal)> = [
+    ("a6", :too_far),
+    ("b3", :no_footing),
+    ("a5", :way_blocked),
+    ("a1", :way_blocked),
+  ]
+
+  (to, reason) = each(cases)
+  var game = seal_turn(["#.#^##"], "a3", orca_at: "a2")
+  before = copy game
+  expect game.move_seal(:go(square(to))) fails reason
+  expect game == before
+}
+
+test "a drifting floe carries the seal, until it meets the shore" {
+  var game = seal_turn(["#:"], "a38", first_column: 38)
+  game.move_seal(:drift)
+  expect game.seal == square("a39") and game.pack.at(square("a40")) == :weak
+
+  _ = game.move_orcas([:breathe, :breathe, :breathe])
+  expect game.move_seal(:drift) fails seal.Refusal.floe_stuck
+  game.move_seal(:go(Square { column: 40, row: 0 }))
+  expect game.ending() == :shore
+}
+
+test "three orcas abreast wash the seal off a floe that one can't" {
+  start = Game.new(pack_of(["", "....##", ""]), pod_at("a1", "b1", "c1"), square("b5"))
+  var together = copy start, alone = copy start
+  _ = together.move_orcas([:run(:east, 3), :run(:east, 3), :run(:east, 3)])
+  _ = alone.move_orcas([:breathe, :run(:east, 3), :breathe])
+  expect together.ending() == :splash and alone.ending() is none
+}
+
+test "a wave can wash the seal ashore" {
+  var game = Game.new(pack_of(["##"], 39), pod_at("a35", "b35", "c35"), square("a39"))
+  _ = game.move_orcas([:run(:east, 3), :run(:east, 3), :run(:east, 3)])
+  expect game.ending() == :shore
+}
+
+test "a later wave doesn't push ice under a seal that has splashed" {
+  var game = Game.new(pack_of(["", "...##.#"]), pod_at("a1", "b1", "b10"), square("b5"))
+  impacts = game.move_orcas([:run(:east, 2), :run(:east, 2), :run(:west, 2)])
+  expect impacts.size == 1 and game.seal == square("b6") and game.ending() == :splash
+}

@@ -1,0 +1,48 @@
+// Where the seal can go.
+import ./geometry { Square }
+import ./ice { Pack }
+import ./pod { Pod }
+
+pub const stride = 2
+
+// To stay still, the seal goes to the square that it's on. If it drifts, the current carries its
+// floe one square toward the shore, so a seal with no floe in reach isn't stranded.
+pub type Move = go(Square) | drift
+
+pub type Refusal = too_far | no_footing | way_blocked | floe_stuck
+
+// The seal can pass over flat ice or leap a square of water, but has to stop on a ridge.
+fn can_pass(pack: Pack, pod: Pod, square: Square) -> Bool {
+  match pack.at(square) {
+    some(ice) => ice != :ridge
+    none => square.is_ashore() or (square.is_at_sea() and not pod.any(orca => orca.at == square))
+  }
+}
+
+pub fn refusal(pack: Pack, pod: Pod, from: Square, to: Square) -> Refusal? {
+  distance = from.distance(to)
+  if distance > stride { return :too_far }
+  if not pack.has_ice(to) and not to.is_ashore() { return :no_footing }
+  if distance < stride { return none }
+
+  has_way = from.neighbors().any(middle => middle.distance(to) == 1 and can_pass(pack, pod, middle))
+  if has_way { none } else { :way_blocked }
+}
+
+// Every square that's within one stride, whether or not the seal can go there.
+pub fn squares_around(from: Square) -> List<Square> {
+  var squares = List<Square>()
+  for east in -stride..=stride {
+    for south in -stride..=stride {
+      to = from.step(:east, east).step(:south, south)
+      if from.distance(to) <= stride { squares.push(to) }
+    }
+  }
+
+  squares
+}
+
+// Includes the square that the seal is on.
+pub fn destinations(pack: Pack, pod: Pod, from: Square) -> List<Square> {
+  squares_around(from).filter(to => refusal(pack, pod, from, to) is none)
+}
