@@ -1,0 +1,100 @@
+// Draws the part of the sea that the chase is in.
+import ./game { Game }
+import ./geometry { Direction, Square, row_name, sea_columns, sea_rows }
+import ./pod { Orca, full_breath, names }
+
+const view_columns = 24
+const shore_columns = 2
+
+// Each square is three characters wide, so that it looks roughly square.
+table Ground | tile: Str | left: Str | right: Str {
+  water      | " · "     | "<"       | ">"
+  flat       | "███"     | "█"       | "█"
+  weak       | "░░░"     | "░"       | "░"
+  ridge      | "/^\\"    | "/"       | "\\"
+  shore      | "%%%"     | "%"       | "%"
+}
+
+table arrow(direction: Direction) -> Str {
+  :north => "↑"
+  :east  => "→"
+  :south => "↓"
+  :west  => "←"
+}
+
+fn ground_at(game: Game, square: Square) -> Ground {
+  match game.pack.at(square) {
+    some(:flat) => :flat
+    some(:weak) => :weak
+    some(:ridge) => :ridge
+    none => if square.is_ashore() { :shore } else { :water }
+  }
+}
+
+fn tile(game: Game, square: Square) -> Text {
+  ground = ground_at(game, square)
+  if square == game.seal {
+    return if ground == :water { "*@*" } else { "{ground.left}@{ground.right}" }
+  }
+
+  for index, orca in game.pod {
+    if orca.at == square { return "{ground.left}{names[index]}{ground.right}" }
+  }
+
+  for orca in game.pod {
+    charge = orca.charge else continue
+    for ahead in 1..=charge.squares_left {
+      if ground == :water and orca.at.step(charge.direction, ahead) == square {
+        return " {arrow(charge.direction)} "
+      }
+    }
+  }
+
+  ground.tile
+}
+
+// The view keeps the seal a little west of its middle, since the way ahead matters more.
+fn first_column(game: Game) -> Int {
+  (game.seal.column - 10).clamp(0, sea_columns + shore_columns - view_columns)
+}
+
+fn map_lines(game: Game) -> List<Text> {
+  first = first_column(game)
+  var heading = "  "
+  for column in first..min(first + view_columns, sea_columns) {
+    heading.add("{column + 1} ".pad_start(3))
+  }
+
+  var lines: List<Text> = [heading.trim_end()]
+  for row in 0..sea_rows {
+    var line = "{row_name(row)} "
+    for column in first..first + view_columns { line.add(tile(game, Square { column, row })) }
+    lines.push("{line} {row_name(row)}")
+  }
+
+  lines
+}
+
+fn orca_line(game: Game, name: Char, orca: Orca) -> Text {
+  breath = "●".repeat(orca.breath) + "○".repeat(full_breath - orca.breath)
+  var line = "{name} {orca.at.name().pad_end(3)} {breath} breath {orca.breath}"
+  if game.pack.has_ice(orca.at) { line.add(", under the ice") }
+  if orca.charge is some(charge) {
+    finish = orca.at.step(charge.direction, charge.squares_left)
+    line.add(", on a long run {charge.direction.name} to {finish.name()}")
+  }
+
+  line
+}
+
+fn seal_line(game: Game) -> Text {
+  if game.seal.is_ashore() { return "@ ashore" }
+  "@ {game.seal.name().pad_end(3)} {(sea_columns - game.seal.column).with_noun("square", "squares")} from the shore"
+}
+
+pub fn draw(game: Game) -> List<Text> {
+  var lines = map_lines(game)
+  lines.push(seal_line(game))
+  for index, orca in game.pod { lines.push(orca_line(game, names[index], orca)) }
+  lines
+}

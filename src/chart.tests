@@ -1,0 +1,26 @@
+import ./sketch { pack_of, pod_at, square }
+
+test "the map shows each kind of ice, the seal, and orcas in and under it" {
+  var game = Game.new(pack_of([".#:^#", "....#"]), pod_at("a1", "b5", "c1"), square("a5"))
+  _ = game.move_orcas([:breathe, :breathe, :run(:east, 5)])
+  lines = draw(game)
+  expect lines[0].starts_with("   1  2  3  4  5  6  7  8  9 10 11")
+  expect lines[1].starts_with("a <X>███░░░/^\\█@█ · ")
+  expect lines[2].starts_with("b  ·  ·  ·  · █Y█ · ")
+  expect lines[3].starts_with("c  ·  ·  · <Z> →  →  · ")
+  expect lines[14..].join("\n") == """
+    @ a5  36 squares from the shore
+    X a1  ●●●●●● breath 6
+    Y b5  ●●●●●● breath 6, under the ice
+    Z c4  ●○○○○○ breath 1, on a long run east to c6
+    """
+}
+
+test "the map follows the seal from the west end to the shore, and fits in 80 columns" {
+  column = each(0..42)
+  game = Game.new(pack_of(["#".repeat(40)]), pod_at("m1", "m2", "m3"), Square { column, row: 0 })
+  lines = draw(game)
+  expect lines[1].count("@") == 1
+  expect lines[2].contains("%%%") == (column >= 27)
+  expect lines.all(line => line.char_count() <= 80)
+}
