@@ -1,0 +1,36 @@
+import ./sketch { pack_of, pod_at, square }
+
+fn small_game() -> Game {
+  Game.new(pack_of(["", ".....#:##"]), pod_at("a1", "b1", "c1"), square("b6"))
+}
+
+test "a wave's work is told, and a splash ends the session" {
+  var session = Session.new(small_game())
+  lines = session.answer("  XY run E 3, z swim f3 ")
+  expect lines[0] == "X runs 3 east, Y runs 3 east and Z swims to f3."
+  expect lines[1].starts_with("X and Y send a wave of height 2 east. It washes the seal 1 square")
+  expect lines.last() == "SPLASH! The seal is in the water, and the orcas have won."
+  expect session.is_over()
+}
+
+test "the sides take turns" {
+  var session = Session.new(small_game())
+  expect session.answer("wait").any(line => line.starts_with("Round 1. Seal?"))
+  lines = session.answer("ee")
+  expect lines[0] == "The seal shifts to b8."
+  expect lines.any(line => line.starts_with("Round 2. Orcas?"))
+}
+
+test "a refused line says why, and costs nothing" {
+  (line, reason) = each(
+    ("x run e 3, y run e 5", "Y has no room for that run, because of ice at b6."),
+    ("x run n 2", "X has no room for that run, because of the edge of the sea."),
+    ("x run e 7", "X can't run 7 with a breath of 6."),
+    ("x swim b1", "Two orcas would end the turn at b1."),
+    ("ee", "Name the orcas and what they do, as in: xy run e 3, z swim f4."),
+  )
+
+  var session = Session.new(small_game())
+  expect session.answer(line) == ["No. {reason}"]
+  expect session.game == small_game()
+}
