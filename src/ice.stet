@@ -68,13 +68,23 @@ fn Pack.raft(self, start: Square, direction: Direction) -> Set<Square> {
   })
 }
 
+fn runs_aground(raft: Set<Square>, direction: Direction) -> Bool {
+  raft.any(square => not square.step(direction).is_at_sea())
+}
+
+pub fn Pack.is_jammed(self, start: Square, direction: Direction) -> Bool {
+  require @has_ice(start)
+
+  runs_aground(@raft(start, direction), direction)
+}
+
 // Moves the floe at `start` by one square, along with those in its way, and returns the squares
 // that the moved ice was on. If any of it would hit land, none of it moves.
 pub fn Pack.push(edit self, start: Square, direction: Direction) -> Set<Square> {
   require @has_ice(start)
 
   raft = @raft(start, direction)
-  if raft.any(square => not square.step(direction).is_at_sea()) { return Set() }
+  if runs_aground(raft, direction) { return Set() }
 
   var moved = Map<Square, Ice>()
   for square, ice in @squares { moved[carried(square, raft, direction)] = ice }

@@ -102,22 +102,30 @@ pub fn refusal(pod: Pod, orders: Orders, pack: Pack) -> Refusal? {
   none
 }
 
-// Returns the end of the orca's run, if it finishes one.
-fn Orca.obey(edit self, order: Order, pack: Pack) -> Finish? {
+// Returns the end of the orca's run, if the order has it finish one this turn.
+pub fn Orca.finish(self, order: Order) -> Finish? {
+  match order {
+    :run(direction, length) if length <= run_speed => {
+      Finish { at: @destination(order), direction, lift: 1 }
+    }
+    :carry_on => Finish { at: @destination(order), direction: try @charge?.direction, lift: 2 }
+    :breathe | :swim(_) | :run(_, _) => none
+  }
+}
+
+fn Orca.obey(edit self, order: Order, pack: Pack) {
   @at = @destination(order)
-  charge = @charge.take()
+  @charge = none
   match order {
     :breathe => if pack.is_open_water(@at) { @breath = full_breath }
-    :swim(_) => {}
     :run(direction, length) => {
       @breath -= length
-      if length <= run_speed { return Finish { at: @at, direction, lift: 1 } }
-      @charge = Charge { direction, squares_left: length - run_speed }
+      if length > run_speed {
+        @charge = Charge { direction, squares_left: length - run_speed }
+      }
     }
-    :carry_on => return Finish { at: @at, direction: (try charge).direction, lift: 2 }
+    :swim(_) | :carry_on => {}
   }
-
-  none
 }
 
 // Carries out one turn's orders, and returns the runs that finish in it.
@@ -126,7 +134,8 @@ pub fn obey(edit pod: Pod, orders: Orders, pack: Pack) -> List<Finish> {
 
   var finishes = List<Finish>()
   for index in 0..pod_size {
-    if pod[index].obey(orders[index], pack) is some(finish) { finishes.push(finish) }
+    if pod[index].finish(orders[index]) is some(finish) { finishes.push(finish) }
+    pod[index].obey(orders[index], pack)
   }
 
   finishes

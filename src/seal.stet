@@ -1,7 +1,7 @@
 // Where the seal can go.
 import ./geometry { Square }
 import ./ice { Pack }
-import ./pod { Pod }
+import ./pod { Orca }
 
 pub const stride = 2
 
@@ -12,20 +12,21 @@ pub type Move = go(Square) | drift
 pub type Refusal = too_far | no_footing | way_blocked | floe_stuck
 
 // The seal can pass over flat ice or leap a square of water, but has to stop on a ridge.
-fn can_pass(pack: Pack, pod: Pod, square: Square) -> Bool {
+fn can_pass(pack: Pack, orcas: [Orca], square: Square) -> Bool {
   match pack.at(square) {
     some(ice) => ice != :ridge
-    none => square.is_ashore() or (square.is_at_sea() and not pod.any(orca => orca.at == square))
+    none => square.is_ashore() or (square.is_at_sea() and not orcas.any(orca => orca.at == square))
   }
 }
 
-pub fn refusal(pack: Pack, pod: Pod, from: Square, to: Square) -> Refusal? {
+pub fn refusal(pack: Pack, orcas: [Orca], from: Square, to: Square) -> Refusal? {
   distance = from.distance(to)
   if distance > stride { return :too_far }
   if not pack.has_ice(to) and not to.is_ashore() { return :no_footing }
   if distance < stride { return none }
 
-  has_way = from.neighbors().any(middle => middle.distance(to) == 1 and can_pass(pack, pod, middle))
+  has_way =
+    from.neighbors().any(middle => middle.distance(to) == 1 and can_pass(pack, orcas, middle))
   if has_way { none } else { :way_blocked }
 }
 
@@ -43,6 +44,6 @@ pub fn squares_around(from: Square) -> List<Square> {
 }
 
 // Includes the square that the seal is on.
-pub fn destinations(pack: Pack, pod: Pod, from: Square) -> List<Square> {
-  squares_around(from).filter(to => refusal(pack, pod, from, to) is none)
+pub fn destinations(pack: Pack, orcas: [Orca], from: Square) -> List<Square> {
+  squares_around(from).filter(to => refusal(pack, orcas, from, to) is none)
 }

@@ -88,6 +88,18 @@ fn Wave.cracks(self, pack: Pack, square: Square) -> Bool {
   pack.at(square) == :weak and @height_at(pack, square) >= cracking_height
 }
 
+// Says where the wave would wash the seal, or none for a splash, without touching the ice.
+pub fn Wave.forecast(self, pack: Pack, seal: Square) -> Square? {
+  landing = @slide(pack, seal)
+  is_safe = match pack.at(landing) {
+    some(:weak) => not pack.weak_line(landing).any(square => @cracks(pack, square))
+    some(:flat) | some(:ridge) => true
+    none => landing.is_ashore()
+  }
+
+  if is_safe { landing } else { none }
+}
+
 // What a wave did. `washed` is how many squares the seal slid, and `seal` is where it ended up.
 pub data Impact { wave: Wave, washed: Int, seal: Square, cracked_lines: Int, pushed_floes: Int }
 

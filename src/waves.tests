@@ -69,3 +69,16 @@ test "small fragments go farther than large ones, and the seal rides along" {
   expect pack.squares == pack_of(["..##..#", "..##..#", "..##...", ".......", ".#....."]).squares
   expect impact.seal == square("a4") and impact.pushed_floes == 2
 }
+
+type Small = Int where 0 <= it < 6
+
+test "a forecast agrees with the wave itself" (drawn: List<(Small, Small, ice.Ice)>, row: Small) {
+  var pack = pack_of([".####", ".##:#", ".##:#", ".##:#", ".####", ".#.##"])
+  for (east, south, kind) in drawn { pack.freeze(Square { column: east + 1, row: south }, kind) }
+  wave = wave_from(each("c", "bc", "bcd"))
+  seal = Square { column: 1, row }
+  forecast = wave.forecast(pack, seal)
+  impact = wave.strike(edit pack, seal)
+  expect pack.has_ice(impact.seal) == (forecast is not none)
+  if forecast is some(landing) { expect impact.washed == seal.distance(landing) }
+}

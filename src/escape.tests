@@ -1,0 +1,31 @@
+import ./layout
+import ./sketch { pack_of, pod_at, square }
+import ./pod
+
+fn seal_turn(rows: [Str], orcas: pod.Pod, seal_at: Str) -> Game {
+  var game = Game.new(pack_of(rows), orcas, square(seal_at))
+  _ = game.move_orcas([:breathe, :breathe, :breathe])
+  game
+}
+
+test "the seal shelters behind a ridge from orcas that have lined up" {
+  game = seal_turn(["....##", "....^#", "....##"], pod_at("a1", "b1", "c1"), "a6")
+  :go(to) = plan(game) else panic("the seal drifted")
+  expect to == square("b5") or to == square("b6")
+}
+
+test "the seal leaps to the next floe, and drifts if there's none" {
+  far_off = pod_at("m1", "m2", "m3")
+  expect plan(seal_turn(["#.####"], far_off, "a1")) == :go(square("a3"))
+  expect plan(seal_turn(["#"], far_off, "a1")) == :drift
+}
+
+test "a seal that's left alone reaches the shore" {
+  var game = layout.new_game(u64(each(0..20)))
+  while game.ending() is none and game.round <= 40 {
+    _ = game.move_orcas([:breathe, :breathe, :breathe])
+    game.move_seal(plan(game))
+  }
+
+  expect game.ending() == :shore
+}
