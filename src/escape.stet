@@ -33,7 +33,7 @@ pub fn plan(game: Game) -> Move {
 
   routes = Routes.new(game.pack)
   var best = Move.go(game.seal), lowest = Int.max_value()
-  for move in [Move.drift] + seal.squares_around(game.seal).map(to => Move.go(to)) {
+  for move in [Move.drift] + game.seal.squares_within(seal.stride).map(to => Move.go(to)) {
     if move_cost(game, move, routes) is some(price) and price < lowest {
       best = move
       lowest = price

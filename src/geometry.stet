@@ -32,6 +32,17 @@ pub fn Square.distance(self, other: Square) -> Int {
   (@column - other.column).abs() + (@row - other.row).abs()
 }
 
+// Includes this square, and any that are outside the sea.
+pub fn Square.squares_within(self, steps: Int) -> List<Square> {
+  var squares = List<Square>()
+  for east in -steps..=steps {
+    left = steps - east.abs()
+    for south in -left..=left { squares.push(@step(:east, east).step(:south, south)) }
+  }
+
+  squares
+}
+
 // How far the square lies in a direction, from the sea's north-west corner.
 pub fn Square.along(self, direction: Direction) -> Int {
   @column * direction.east_by + @row * direction.south_by

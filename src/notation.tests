@@ -15,7 +15,7 @@ test "a line that isn't a move is a mistake" {
 
 test "every move of the seal's reads back" {
   from = square("g9")
-  move = each(seal.squares_around(from).map(to => Move.go(to)) + [Move.drift])
+  move = each(from.squares_within(seal.stride).map(to => Move.go(to)) + [Move.drift])
   expect parse_move(move_text(move, from), from) == move
 }
 

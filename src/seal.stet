@@ -30,20 +30,7 @@ pub fn refusal(pack: Pack, orcas: [Orca], from: Square, to: Square) -> Refusal? 
   if has_way { none } else { :way_blocked }
 }
 
-// Every square that's within one stride, whether or not the seal can go there.
-pub fn squares_around(from: Square) -> List<Square> {
-  var squares = List<Square>()
-  for east in -stride..=stride {
-    for south in -stride..=stride {
-      to = from.step(:east, east).step(:south, south)
-      if from.distance(to) <= stride { squares.push(to) }
-    }
-  }
-
-  squares
-}
-
 // Includes the square that the seal is on.
 pub fn destinations(pack: Pack, orcas: [Orca], from: Square) -> List<Square> {
-  squares_around(from).filter(to => refusal(pack, orcas, from, to) is none)
+  from.squares_within(stride).filter(to => refusal(pack, orcas, from, to) is none)
 }

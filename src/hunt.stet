@@ -1,0 +1,216 @@
+// The computer as the orcas. It tries each wave and line-up against all the seal's replies.
+import random
+import ./game { Game }
+import ./geometry { Direction, Square }
+import ./pod { Order, Orders, full_breath, pod_size, run_speed, shortest_run, swim_range }
+import ./prospects { Routes, exposure, strikes }
+import ./seal
+import ./waves
+
+const all_breathe: Orders = [:breathe, :breathe, :breathe]
+
+// Each way to give the orcas their places in a line.
+const seatings: [[Int; pod_size]; 6] = [
+  [0, 1, 2],
+  [0, 2, 1],
+  [1, 0, 2],
+  [1, 2, 0],
+  [2, 0, 1],
+  [2, 1, 0],
+]
+
+// What the orcas value, where 10 is one more turn between the seal and the shore.
+const turn_value = 10
+const splash_value = 10_000
+const closed_square_value = 3  // For each square that the seal can't safely go to.
+const exposure_value = 3
+const crack_value = 12
+const breath_value = 1
+const wave_value = 4  // For each 1 of the height with which a wave hits the seal.
+const close_enough = 5
+const whim = 6  // A little noise keeps the two sides from repeating a standoff.
+
+// An orca that's already in its place takes the chance to breathe.
+fn go_to(orca: pod.Orca, place: Square) -> Order {
+  if orca.at == place { :breathe } else { :swim(place) }
+}
+
+// Orders that put the orcas side by side at these places, if they can get there ready to run.
+fn line_ups_at(game: Game, places: [Square]) -> List<Orders> {
+  var found = List<Orders>()
+  for seating in seatings {
+    var orders = all_breathe, is_ready = true
+    for index, orca in game.pod {
+      place = places.get(seating[index]) else continue
+      orders[index] = go_to(orca, place)
+      has_breath = orca.at == place or orca.breath >= shortest_run
+      if not has_breath or orca.at.distance(place) > swim_range { is_ready = false }
+    }
+
+    if is_ready { found.push(orders) }
+  }
+
+  // Of those, it keeps the one that refills the most breath.
+  best = found.max_by(orders => breath_gained(game, orders)) else return []
+  [best]
+}
+
+fn breath_gained(game: Game, orders: Orders) -> Int {
+  var total = 0
+  for index, orca in game.pod {
+    if orders[index] == :breathe { total += full_breath - orca.breath }
+  }
+
+  total
+}
+
+// Lines of two or three orcas that face the seal or its way ahead, and have room for a run.
+fn line_ups(game: Game) -> List<Orders> {
+  var found = List<Orders>()
+  for direction in Direction.all {
+    across = direction.across()
+    for back in shortest_run + 1..=run_speed + waves.reach + seal.stride {
+      for lane in -4..=2 {
+        first = game.seal.step(direction, -back).step(across, lane)
+        var places = List<Square>()
+        for offset in 0..pod_size {
+          place = first.step(across, offset)
+          has_room = game.pack.is_open_water(place)
+            and pod.first_blocked(game.pack, place, direction, shortest_run) is none
+
+          if not has_room { break }
+          places.push(place)
+          if places.size >= 2 { found.append(line_ups_at(game, places)) }
+        }
+      }
+    }
+  }
+
+  found
+}
+
+// Long runs that end on one line, by all the orcas that have the breath and the room for it.
+fn long_runs(game: Game) -> List<Orders> {
+  var by_line = Map<(Direction, Int), Orders>()
+  for direction in Direction.all {
+    for index, orca in game.pod {
+      for length in run_speed + 1..=orca.breath {
+        if orca.obstacle(:run(direction, length), game.pack) is not none { break }
+        line = orca.at.step(direction, length).along(direction)
+        by_line.get_or_insert((direction, line), all_breathe)[index] = :run(direction, length)
+      }
+    }
+  }
+
+  by_line.values()
+}
+
+// Swims toward `goal`, and keeps off the squares that other orcas are on or bound for.
+fn approach(game: Game, index: Int, goal: Square, orders: Orders) -> Order {
+  places = game.pod[index].at.squares_within(swim_range).filter(place => {
+    game.pack.is_open_water(place)
+      and not orders.has(:swim(place))
+      and not game.pod.any(orca => orca.at == place)
+  })
+
+  :swim(places.min_by(place => place.distance(goal)) else return :breathe)
+}
+
+// Has the orcas with nothing to do catch up, if they're more than `slack` steps from `goal`.
+fn with_followers(game: Game, take orders: Orders, goal: Square, slack: Int) -> Orders {
+  for index, orca in game.pod {
+    needs_air = orca.breath < run_speed and game.pack.is_open_water(orca.at)
+    if orders[index] == :breathe and not needs_air and orca.at.distance(goal) > slack {
+      orders[index] = approach(game, index, goal, orders)
+    }
+  }
+
+  orders
+}
+
+fn candidates(game: Game) -> Set<Orders> {
+  var found = Set.of([all_breathe])
+  attacks = strikes(game.pod, game.pack).map(strike => strike.orders) + long_runs(game)
+  for orders in attacks + line_ups(game) {
+    found.add(orders)
+    if orders.has(:breathe) {
+      found.add(with_followers(game, orders, game.seal, close_enough))
+    }
+  }
+
+  // With no line-up in reach, the pod gathers somewhere around the seal's way ahead.
+  for direction in Direction.all {
+    goal = game.seal.step(:east, seal.stride).step(direction, close_enough)
+    found.add(with_followers(game, all_breathe, goal, 1))
+  }
+
+  found
+}
+
+// How good things are for the orcas if the seal, which is to move, makes its best reply.
+fn pressure(game: Game, routes: Routes) -> Int {
+  threats = strikes(game.pod, game.pack)
+  var best_reply = splash_value / 2, open_squares = 0
+  for to in seal.destinations(game.pack, game.pod, game.seal) {
+    if to.is_ashore() { return -splash_value }
+    if threats.any(strike => strike.wave.forecast(game.pack, to) is none) { continue }
+    open_squares += 1
+
+    // A wave that wouldn't sink the seal may still do harm.
+    height = threats.map(strike => strike.wave.height_at(game.pack, to)).max() else 0
+    value = routes.turns_from(to) * turn_value + (exposure(game.pack, to) + height) * exposure_value
+    best_reply = min(best_reply, value)
+  }
+
+  best_reply - open_squares * closed_square_value
+}
+
+// Orcas should have breath, and be near each other and the way ahead of the seal.
+fn readiness(game: Game) -> Int {
+  goal = game.seal.step(:east, 2)
+  game.pod.sum(orca => {
+    spread = game.pod.sum(other => orca.at.distance(other.at))
+    orca.breath * breath_value - max(orca.at.distance(goal) - close_enough, 0) * 2 - spread / 4
+  })
+}
+
+// Returns none if the orders are refused.
+fn value(game: Game, orders: Orders, routes: Routes) -> Int? {
+  var after = copy game
+  impacts = after.move_orcas(orders) catch pod.Refusal(_) { return none }
+  match after.ending() {
+    some(:splash) => splash_value
+    some(:shore) => -2 * splash_value
+    none => {
+      threat = if impacts.is_empty() {
+        pressure(after, routes)
+      } else {
+        pressure(after, Routes.new(after.pack))
+      }
+
+      // The orcas lose patience as the rounds go by, so that they don't just hold the seal at bay.
+      height = impacts.sum(impact => impact.wave.height_at(game.pack, game.seal))
+      threat
+        + readiness(after)
+        + impacts.sum(impact => impact.cracked_lines) * crack_value
+        + height * (wave_value + game.round / 2)
+    }
+  }
+}
+
+pub fn plan(game: Game) -> Orders {
+  require game.ending() is none and game.to_move == :orcas
+
+  routes = Routes.new(game.pack)
+  var rng = random.new(game.round)
+  var best = all_breathe, highest = Int.min_value()
+  for orders in candidates(game) {
+    score = (value(game, orders, routes) else continue) + rng.below(whim)
+    if score > highest {
+      best = orders
+      highest = score
+    }
+  }
+
+  best
+}
