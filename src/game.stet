@@ -46,7 +46,7 @@ pub fn Game.move_seal(edit self, move: seal.Move) {
 
   match move {
     :go(to) => {
-      if seal.refusal(@pack, @pod, @seal, to) is some(reason) { fail reason }
+      if seal.refusal(@pack, @seal, to) is some(reason) { fail reason }
       @seal = to
     }
     :drift => {

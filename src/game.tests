@@ -6,23 +6,18 @@ fn seal_turn(rows: [Str], seal_at: Str, orca_at: Str = "m1", first_column: Int =
   Game { pack, pod: pod_at(orca_at, "m2", "m3"), seal: square(seal_at), to_move: :seal }
 }
 
-test "the seal can stay, crawl, climb a ridge or leap a square of water" {
-  var game = seal_turn(["#.##^#", ".#.#.."], "a3")
+test "the seal can stay, crawl, climb a ridge or leap a square of water, even over an orca" {
+  var game = seal_turn(["#.##^#", ".#.#.."], "a3", orca_at: "a2")
   to = square(each("a3", "a4", "a5", "b4", "a1", "b2"))
   game.move_seal(:go(to))
   expect game.seal == to and game.to_move == :orcas and game.round == 2
 }
 
-test "the seal can't go far, into the water, over a ridge or over an orca" {
-  cases: List<(Str, seal.Refusal)> = [
-    ("a6", :too_far),
-    ("b3", :no_footing),
-    ("a5", :way_blocked),
-    ("a1", :way_blocked),
-  ]
+test "the seal can't go far, into the water or over a ridge" {
+  cases: List<(Str, seal.Refusal)> = [("a6", :too_far), ("b3", :no_footing), ("a5", :ridge_in_way)]
 
   (to, reason) = each(cases)
-  var game = seal_turn(["#.#^##"], "a3", orca_at: "a2")
+  var game = seal_turn(["#.#^##"], "a3")
   before = copy game
   expect game.move_seal(:go(square(to))) fails reason
   expect game == before

@@ -151,7 +151,7 @@ fn candidates(game: Game) -> Set<Orders> {
 fn pressure(game: Game, routes: Routes) -> Int {
   threats = strikes(game.pod, game.pack)
   var best_reply = splash_value / 2, open_squares = 0
-  for to in seal.destinations(game.pack, game.pod, game.seal) {
+  for to in seal.destinations(game.pack, game.seal) {
     if to.is_ashore() { return -splash_value }
     if threats.any(strike => strike.wave.forecast(game.pack, to) is none) { continue }
     open_squares += 1

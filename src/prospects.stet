@@ -74,7 +74,7 @@ pub fn Routes.new(pack: Pack) -> Routes {
   for square in turns.keys().sorted_by(square => turns[square]) { waiting.push_back(square) }
   while waiting.pop_front() is some(square) {
     through = turns[square] + 1
-    for from in seal.destinations(pack, [], square) {
+    for from in seal.destinations(pack, square) {
       is_shorter = turns.get(from).map(known => through < known) else true
       if is_shorter and pack.has_ice(from) {
         turns[from] = through

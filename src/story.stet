@@ -70,10 +70,10 @@ pub table ending_line(ending: Ending) -> Str {
 }
 
 pub table seal_refusal(refusal: seal.Refusal) -> Str {
-  :too_far     => "The seal can go only two steps in a turn."
-  :no_footing  => "There's no ice there."
-  :way_blocked => "The seal can't get past a ridge or an orca in one move."
-  :floe_stuck  => "The floe can't drift, as the ice is jammed against the shore."
+  :too_far      => "The seal can go only two steps in a turn."
+  :no_footing   => "There's no ice there."
+  :ridge_in_way => "A ridge is in the way. The seal has to stop on it first."
+  :floe_stuck   => "The floe can't drift, as the ice is jammed against the shore."
 }
 
 pub fn orca_refusal(refusal: pod.Refusal) -> Text {
