@@ -192,7 +192,7 @@ fn value(game: Game, orders: Orders, routes: Routes) -> Int? {
       height = impacts.sum(impact => impact.wave.height_at(game.pack, game.seal))
       threat
         + readiness(after)
-        + impacts.sum(impact => impact.cracked_lines) * crack_value
+        + impacts.sum(impact => impact.cracked_lines + impact.flattened_ridges) * crack_value
         + height * (wave_value + game.round / 2)
     }
   }

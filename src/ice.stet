@@ -60,6 +60,12 @@ pub fn Pack.crack(edit self, start: Square) -> Set<Square> {
   line
 }
 
+pub fn Pack.flatten(edit self, square: Square) {
+  require @at(square) == :ridge
+
+  @squares[square] = :flat
+}
+
 // Returns all the ice that has to move if the floe at `start` does. That includes any floe that
 // it would touch, so that fragments always keep water between them and never join up again.
 fn Pack.raft(self, start: Square, direction: Direction) -> Set<Square> {

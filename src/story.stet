@@ -29,6 +29,10 @@ fn wave_line(impact: Impact, orcas: Pod) -> Text {
     effects.push("cracks {impact.cracked_lines.with_noun("weak line", "weak lines")}")
   }
 
+  if impact.flattened_ridges > 0 {
+    effects.push("flattens {impact.flattened_ridges.with_noun("ridge", "ridges")}")
+  }
+
   if impact.pushed_floes > 0 {
     effects.push("pushes {impact.pushed_floes.with_noun("floe", "floes")}")
   }

@@ -5,6 +5,7 @@ import ./ice { Pack, carried }
 pub const reach = 4          // How many squares a wave rolls on, past the orcas.
 pub const ridge_shelter = 2  // The height that each ridge takes from its lane.
 pub const cracking_height = 2
+pub const flattening_height = 3
 pub const seal_grip = 1           // The height that the seal can hold on against.
 pub const squares_per_height = 6  // Each full 6 squares of a floe resist 1 of a wave's height.
 
@@ -88,6 +89,10 @@ fn Wave.cracks(self, pack: Pack, square: Square) -> Bool {
   pack.at(square) == :weak and @height_at(pack, square) >= cracking_height
 }
 
+fn Wave.flattens(self, pack: Pack, square: Square) -> Bool {
+  pack.at(square) == :ridge and @height_at(pack, square) + ridge_shelter >= flattening_height
+}
+
 // Says where the wave would wash the seal, or none for a splash, without touching the ice.
 pub fn Wave.forecast(self, pack: Pack, seal: Square) -> Square? {
   landing = @slide(pack, seal)
@@ -101,18 +106,19 @@ pub fn Wave.forecast(self, pack: Pack, seal: Square) -> Square? {
 }
 
 // What a wave did. `washed` is how many squares the seal slid, and `seal` is where it ended up.
-pub data Impact { wave: Wave, washed: Int, seal: Square, cracked_lines: Int, pushed_floes: Int }
+pub data Impact {
+  wave: Wave,
+  washed: Int,
+  seal: Square,
+  cracked_lines: Int = 0,
+  pushed_floes: Int = 0,
+  flattened_ridges: Int = 0,
+}
 
-// The wave washes the seal along, then cracks the ice, and then pushes the pieces.
+// The wave washes the seal along, then breaks weak lines and ridges, and then pushes the pieces.
 pub fn Wave.strike(self, edit pack: Pack, seal: Square) -> Impact {
   landing = @slide(pack, seal)
-  var impact = Impact {
-    wave: self,
-    washed: seal.distance(landing),
-    seal: landing,
-    cracked_lines: 0,
-    pushed_floes: 0,
-  }
+  var impact = Impact { wave: self, washed: seal.distance(landing), seal: landing }
 
   for square in @squares() {
     if @cracks(pack, square) {
@@ -121,9 +127,16 @@ pub fn Wave.strike(self, edit pack: Pack, seal: Square) -> Impact {
     }
   }
 
+  // A ridge shelters what's behind it from the wave that flattens it.
+  hits = @hits(pack)
+  for square in @squares().filter(square => @flattens(pack, square)) {
+    pack.flatten(square)
+    impact.flattened_ridges += 1
+  }
+
   // A seal that's in the water stays where it fell, and no ice is pushed over it.
   if pack.has_ice(landing) {
-    impact.pushed_floes = @push_floes(edit pack, edit impact.seal)
+    impact.pushed_floes = @push_floes(hits, edit pack, edit impact.seal)
   }
 
   impact
@@ -149,8 +162,8 @@ fn Wave.hits(self, pack: Pack) -> List<Hit> {
 }
 
 // Returns how many of the floes that were hit gave way.
-fn Wave.push_floes(self, edit pack: Pack, edit seal: Square) -> Int {
-  var hits = @hits(pack), pushed = 0
+fn Wave.push_floes(self, take hits: List<Hit>, edit pack: Pack, edit seal: Square) -> Int {
+  var pushed = 0
 
   // The far floes go first, to make room for the near ones.
   for index in reverse 0..hits.size {

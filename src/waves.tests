@@ -82,3 +82,13 @@ test "a forecast agrees with the wave itself" (drawn: List<(Small, Small, ice.Ic
   expect pack.has_ice(impact.seal) == (forecast is not none)
   if forecast is some(landing) { expect impact.washed == seal.distance(landing) }
 }
+
+test "a wave of three flattens the first ridge in each lane, and a smaller one doesn't" {
+  rows = [".^#^#####", ".#^######", ".########"]
+  var pack = pack_of(rows)
+  expect wave_from("ab").strike(edit pack, square("a3")).flattened_ridges == 0
+
+  impact = wave_from("abc").strike(edit pack, square("a3"))
+  expect impact.washed == 0 and impact.flattened_ridges == 2
+  expect pack.squares == pack_of([".##^#####", ".########", ".########"]).squares
+}
