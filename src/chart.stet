@@ -1,10 +1,11 @@
 // Draws the part of the sea that the chase is in.
-import ./game { Game }
+import ./game { Game, thaw_round }
 import ./geometry { Direction, Square, row_name, sea_columns, sea_rows }
 import ./pod { Orca, full_breath, names }
 
 const view_columns = 24
 const shore_columns = 2
+const thaw_warning = 5  // In rounds.
 
 // Each square is three characters wide, so that it looks roughly square.
 table Ground | tile: Str | left: Str | right: Str {
@@ -92,9 +93,19 @@ fn seal_line(game: Game) -> Text {
   "@ {game.seal.name().pad_end(3)} {(sea_columns - game.seal.column).with_noun("square", "squares")} from the shore"
 }
 
+fn thaw_line(game: Game) -> Text? {
+  if game.ending() is not none or game.round < thaw_round - thaw_warning { return none }
+  if game.round < thaw_round {
+    return "The thaw starts from the west in round {thaw_round}."
+  }
+
+  "The thaw melts all ice up to column {game.thaw_line()} after the seal's next move."
+}
+
 pub fn draw(game: Game) -> List<Text> {
   var lines = map_lines(game)
   lines.push(seal_line(game))
   for index, orca in game.pod { lines.push(orca_line(game, names[index], orca)) }
+  if thaw_line(game) is some(line) { lines.push(line) }
   lines
 }

@@ -24,3 +24,17 @@ test "the map follows the seal from the west end to the shore, and fits in 80 co
   expect lines[2].contains("%%%") == (column >= 27)
   expect lines.all(line => line.char_count() <= 80)
 }
+
+test "the thaw is announced before it starts" {
+  var game = Game.new(pack_of(["######"]), pod_at("m1", "m2", "m3"), square("a6"))
+  var notices = List<Text>()
+  for _ in 1..=31 {
+    notices.append(draw(game).filter(line => line.contains("thaw")))
+    _ = game.move_orcas([:breathe, :breathe, :breathe])
+    game.move_seal(:go(game.seal))
+  }
+
+  expect notices
+    == List<Text>.filled(5, "The thaw starts from the west in round 31.")
+      + ["The thaw melts all ice up to column 2 after the seal's next move."]
+}

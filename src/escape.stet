@@ -12,7 +12,9 @@ const splash_cost = 10_000
 fn move_cost(game: Game, move: Move, routes: Routes) -> Int? {
   var after = copy game
   after.move_seal(move) catch seal.Refusal(_) { return none }
-  if after.ending() == :shore { return 0 }
+  if after.ending() is some(ending) {
+    return if ending == :shore { 0 } else { 10 * splash_cost }
+  }
 
   // A drift counts as a step to the shore even if it ends in a jam, or the seal would wait for
   // ever.

@@ -5,6 +5,10 @@ import ./pod { Orders, Pod }
 import ./seal
 import ./waves { Impact }
 
+// Without the thaw, orcas could drive the seal back for ever, and the chase would never end.
+pub const thaw_round = 31
+pub const thaw_speed = 2  // In columns a round, from the west.
+
 pub type Side = orcas | seal
 pub type Ending = shore | splash
 
@@ -23,6 +27,9 @@ pub fn Game.new(take pack: Pack, orcas: Pod, seal_at: Square) -> Game {
 pub fn Game.ending(self) -> Ending? {
   if @seal.is_ashore() { :shore } else if @pack.has_ice(@seal) { none } else { :splash }
 }
+
+// How many columns will have melted when the seal has made its move in this round.
+pub fn Game.thaw_line(self) -> Int { max(@round - thaw_round + 1, 0) * thaw_speed }
 
 // Returns what each wave did, in order.
 pub fn Game.move_orcas(edit self, orders: Orders) -> List<Impact> {
@@ -55,6 +62,7 @@ pub fn Game.move_seal(edit self, move: seal.Move) {
     }
   }
 
+  @pack.melt_west_of(@thaw_line())
   @to_move = :orcas
   if @ending() is none { @round += 1 }
 }

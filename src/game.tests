@@ -53,3 +53,14 @@ test "a later wave doesn't push ice under a seal that has splashed" {
   impacts = game.move_orcas([:run(:east, 2), :run(:east, 2), :run(:west, 2)])
   expect impacts.size == 1 and game.seal == square("b6") and game.ending() == :splash
 }
+
+test "from round 31, the thaw takes two columns a round, and a seal that lingers" {
+  var game = Game.new(pack_of(["######"]), pod_at("m1", "m2", "m3"), square("a4"))
+  while game.ending() is none {
+    expect game.pack.squares.size == if game.round <= 31 { 6 } else { 4 }
+    _ = game.move_orcas([:breathe, :breathe, :breathe])
+    game.move_seal(:go(game.seal))
+  }
+
+  expect game.ending() == :splash and game.round == 32
+}

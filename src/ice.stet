@@ -66,6 +66,10 @@ pub fn Pack.flatten(edit self, square: Square) {
   @squares[square] = :flat
 }
 
+pub fn Pack.melt_west_of(edit self, column: Int) {
+  @squares.retain((square, _) => square.column >= column)
+}
+
 // Returns all the ice that has to move if the floe at `start` does. That includes any floe that
 // it would touch, so that fragments always keep water between them and never join up again.
 fn Pack.raft(self, start: Square, direction: Direction) -> Set<Square> {
