@@ -28,7 +28,7 @@ const crack_value = 12
 const breath_value = 1
 const wave_value = 4  // For each 1 of the height with which a wave hits the seal.
 const close_enough = 5
-const whim = 6  // A little noise keeps the two sides from repeating a standoff.
+const whim = 4  // A little noise keeps the two sides from repeating a standoff.
 
 // An orca that's already in its place takes the chance to breathe.
 fn go_to(orca: pod.Orca, place: Square) -> Order {

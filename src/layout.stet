@@ -53,7 +53,7 @@ fn Plot.weaken(self, edit pack: Pack, edit rng: Rng, direction: Direction) {
 }
 
 fn Plot.raise_ridges(self, edit pack: Pack, edit rng: Rng) {
-  for _ in 0..@width * @height / 9 {
+  for _ in 0..@width * @height / 6 {
     square = @at(rng.below(@width), rng.below(@height))
     if pack.at(square) == :flat { pack.freeze(square, :ridge) }
   }
@@ -77,10 +77,27 @@ fn random_plot(edit rng: Rng) -> Plot {
   Plot { corner, width, height }
 }
 
+// Strings floes from `start` to the shore, so that there's usually a next one to make for.
+fn add_trail(edit pack: Pack, edit rng: Rng, start: Plot) {
+  var last = start
+  loop {
+    gap = if rng.chance(0.7) { 1 } else { 2 }
+    column = last.corner.column + last.width + gap
+    width = min(rng.between(4, 7), sea_columns - column)
+    if width < 3 { return }
+
+    height = rng.between(4, 6)
+    row = rng.between(max(last.corner.row - 2, 0), min(last.corner.row + 2, sea_rows - 4))
+    last = Plot { corner: Square { column, row }, width, height: min(height, sea_rows - row) }
+    last.add_floe(edit pack, edit rng)
+  }
+}
+
 pub fn new_game(seed: u64) -> Game {
   var rng = random.new(seed), pack = Pack.new()
   home = Plot { corner: seal_start.step(:west, 2).step(:north, 2), width: 7, height: 5 }
   home.add_floe(edit pack, edit rng)
+  add_trail(edit pack, edit rng, home)
 
   // Narrow gaps are for the seal to leap, and wide ones give the orcas room.
   for _ in 0..placing_tries {
