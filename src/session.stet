@@ -1,14 +1,28 @@
 // Answers each line that's typed with the lines to print.
 import ./chart
+import ./escape
 import ./game { Game, Side }
+import ./hunt
 import ./notation
 import ./pod { Orders }
 import ./seal { Move }
 import ./story
 
-pub type Session { game: Game, has_quit: Bool = false }
+const help: Str = embed "help.txt"
 
-pub fn Session.new(take game: Game) -> Session { Session { game } }
+// The sides that people play. The computer takes the rest.
+pub type Players = seal | orcas | both | neither
+
+table is_human(players: Players, side: Side) -> Bool {
+  :both  | _      => true
+  :seal  | :seal  => true
+  :orcas | :orcas => true
+  _      | _      => false
+}
+
+pub type Session { game: Game, players: Players, has_quit: Bool = false }
+
+pub fn Session.new(take game: Game, players: Players) -> Session { Session { game, players } }
 
 pub fn Session.is_over(self) -> Bool { @has_quit or @game.ending() is not none }
 
@@ -31,29 +45,72 @@ fn play_line(edit game: Game, line: Str) -> List<Text> {
   }
 }
 
-table question(side: Side) -> Str {
-  :orcas => "Orcas? (xyz swim e3 f3 g3 | xy run e 3, z breathe | wait | help)"
-  :seal  => "Seal? (e | ee | ne | g9 | stay | drift | help)"
+fn play_computer(edit game: Game) -> List<Text> {
+  match game.to_move {
+    :orcas => play_orders(edit game, hunt.plan(game))
+    :seal => play_move(edit game, escape.plan(game))
+  } catch _ {
+    panic("the computer plans only legal turns")
+  }
 }
 
-// The map, and then either the ending or a question for the side that's to move.
-pub fn Session.view(self) -> List<Text> {
-  last_line: Text = match @game.ending() {
+fn hint(game: Game) -> Text {
+  match game.to_move {
+    :orcas => notation.orders_text(hunt.plan(game))
+    :seal => notation.move_text(escape.plan(game), game.seal)
+  }
+}
+
+table question(side: Side) -> Str {
+  :orcas => "Orcas? (xyz swim e3 f3 g3 | xy run e 3, z breathe | hint | help)"
+  :seal  => "Seal? (e | ee | ne | g9 | stay | drift | hint | help)"
+}
+
+// Either the ending, or a question for the side that's to move.
+fn Session.prompt(self) -> Text {
+  match @game.ending() {
     some(ending) => story.ending_line(ending)
     none => "Round {@game.round}. {question(@game.to_move)}"
   }
+}
 
-  [""] + chart.draw(@game) + [last_line]
+fn map_of(game: Game) -> List<Text> { [""] + chart.draw(game) }
+
+// Plays the computer's turns, and shows the game as it stands when a person is next needed.
+pub fn Session.advance(edit self) -> List<Text> {
+  var lines = List<Text>()
+  while @game.ending() is none and not is_human(@players, @game.to_move) {
+    if @players == :neither and @game.to_move == :seal { lines.append(map_of(@game)) }
+    lines.append(play_computer(edit @game))
+  }
+
+  lines + map_of(@game) + [@prompt()]
+}
+
+fn Session.preview(self, line: Str) -> List<Text> {
+  var trial = copy @game
+  events = play_line(edit trial, line)
+  verdict = match trial.ending() {
+    some(:shore) => "That would put the seal ashore."
+    some(:splash) => "That would be a splash."
+    none => "The chase would go on."
+  }
+
+  events + map_of(trial) + ["{verdict} Nothing has moved yet.", @prompt()]
 }
 
 fn Session.obey(edit self, line: Str) -> List<Text> {
+  if line.strip_prefix("try ") is some(move) { return @preview(move.trim()) }
   match line {
-    "" | "map" => @view()
+    "" | "map" => map_of(@game) + [@prompt()]
+    "help" | "?" => help.lines().map(text => copy text) + [@prompt()]
+    "hint" => ["The computer would play: {hint(@game)}"]
+    "auto" => play_computer(edit @game) + @advance()
     "quit" => {
       @has_quit = true
       []
     }
-    else => play_line(edit @game, line) + @view()
+    else => play_line(edit @game, line) + @advance()
   }
 }
 

@@ -1,11 +1,12 @@
 import ./sketch { pack_of, pod_at, square }
+import ./layout
 
 fn small_game() -> Game {
   Game.new(pack_of(["", ".....#:##"]), pod_at("a1", "b1", "c1"), square("b6"))
 }
 
 test "a wave's work is told, and a splash ends the session" {
-  var session = Session.new(small_game())
+  var session = Session.new(small_game(), :both)
   lines = session.answer("  XY run E 3, z swim f3 ")
   expect lines[0] == "X runs 3 east, Y runs 3 east and Z swims to f3."
   expect lines[1].starts_with("X and Y send a wave of height 2 east. It washes the seal 1 square")
@@ -14,7 +15,7 @@ test "a wave's work is told, and a splash ends the session" {
 }
 
 test "the sides take turns" {
-  var session = Session.new(small_game())
+  var session = Session.new(small_game(), :both)
   expect session.answer("wait").any(line => line.starts_with("Round 1. Seal?"))
   lines = session.answer("ee")
   expect lines[0] == "The seal shifts to b8."
@@ -30,7 +31,39 @@ test "a refused line says why, and costs nothing" {
     ("ee", "Name the orcas and what they do, as in: xy run e 3, z swim f4."),
   )
 
-  var session = Session.new(small_game())
+  var session = Session.new(small_game(), :both)
   expect session.answer(line) == ["No. {reason}"]
   expect session.game == small_game()
+}
+
+test "the computer takes the side that nobody plays" {
+  (players, question) = each((Players.seal, "Seal?"), (Players.orcas, "Orcas?"))
+  var session = Session.new(layout.new_game(1), players)
+  expect session.advance().any(line => line.starts_with("Round 1. {question}"))
+  expect session.answer("wait").any(line => line.starts_with("Round 2. {question}"))
+}
+
+test "typing the hint does what auto does" {
+  var session = Session.new(layout.new_game(2), :both)
+  while not session.is_over() {
+    var typed = copy session
+    advice = typed.answer("hint")[0].trim_prefix("The computer would play: ")
+    expect typed.answer(advice) == session.answer("auto")
+  }
+}
+
+test "try shows the outcome, and it and the other questions leave the game alone" {
+  var session = Session.new(small_game(), :both)
+  expect session.answer("try xy run e 3").has("That would be a splash. Nothing has moved yet.")
+  expect not session.answer(each("help", "hint", "map", "", "try nonsense")).is_empty()
+  expect session.game == small_game()
+}
+
+test "any line gets an answer, and a refusal changes nothing" (line: Text, is_seal: Bool) {
+  var session = Session.new(small_game(), :both)
+  if is_seal { _ = session.answer("wait") }
+  before = copy session.game
+  lines = session.answer(line)
+  expect session.is_over() or not lines.is_empty()
+  if lines.any(text => text.starts_with("No. ")) { expect session.game == before }
 }

@@ -1,0 +1,34 @@
+Three orcas, X, Y and Z, try to wash a seal, @, into the sea before it reaches
+the shore in the east. North is up. A square is a row and a column, such as g9.
+
+  ███ ice    ░░░ weak line    /^\ ridge     ·  water    %%% shore
+
+THE SEAL makes one move in a turn.
+  e, ee, ne, g9   Go one or two steps. It can leap one square of water, but has
+                  to stop on a ridge.
+  drift           The current carries its floe one square east.
+  stay            Lie still.
+
+THE ORCAS take all their orders on one line, such as: xy run e 3, z swim f4
+  xy swim f4 g4   Go up to 5 steps, under ice if need be, to open water.
+  xyz run e 3     Run straight through open water, and raise a wave. Each square
+                  costs 1 of 6 breaths. A run of 2 or 3 finishes at once, and
+                  adds 1 to the wave's height. A long run of 4 to 6 finishes
+                  next turn, and adds 2.
+  z breathe       Get all its breath back, unless it's under the ice.
+  wait            Give no orders. An orca with no order finishes its long run
+                  if it can, and otherwise breathes.
+
+WAVES combine when orcas finish in the same turn, side by side, facing the same
+way. A wave rolls 4 squares on, in their lanes and one more on each side.
+  - A ridge takes 2 off its height, for the ridge's square and those behind it.
+  - It washes the seal along by its height less 1. A ridge stops the slide.
+  - At height 2 it cracks a weak line from end to end, even under the seal.
+  - At height 3 it flattens a ridge.
+  - It pushes a floe as far as its height, less 1 for every 6 squares of floe.
+From round 31, a thaw melts two columns a round from the west.
+
+AT ANY TURN
+  try MOVE        See what a move would do, without making it.
+  hint, auto      See the computer's choice, or have it played for you.
+  map, help, quit
