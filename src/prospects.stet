@@ -32,13 +32,27 @@ fn dashes(orcas: Pod, pack: Pack, direction: Direction) -> List<Dash> {
   found
 }
 
-// For each line that some orcas can finish on, the waves that they'd raise if they all did.
+// A wave, and the smaller ones that only some of its orcas would raise. Those matter too, since
+// one may leave the seal on a weak line that the whole wave would wash it past.
+fn with_parts(wave: Wave) -> List<Wave> {
+  var parts = List<Wave>()
+  for first in 0..wave.finishes.size {
+    for last in first..wave.finishes.size {
+      parts.append(waves.combine(wave.finishes[first..=last]))
+    }
+  }
+
+  parts
+}
+
+// Every wave that the orcas could raise this turn, one at a time.
 pub fn strikes(orcas: Pod, pack: Pack) -> List<Strike> {
   var found = List<Strike>()
   for direction in Direction.all {
     for _, level in dashes(orcas, pack, direction)
         .group_by(dash => dash.finish.at.along(direction)) {
-      for wave in waves.combine(level.map(dash => dash.finish)) {
+      for wave in waves.combine(level.map(dash => dash.finish))
+          .flat_map(whole => with_parts(whole)) {
         var orders = arrays.map(orcas, _ => pod.Order.breathe)
         for dash in level {
           if wave.finishes.has(dash.finish) { orders[dash.orca] = dash.order }
@@ -50,6 +64,14 @@ pub fn strikes(orcas: Pod, pack: Pack) -> List<Strike> {
   }
 
   found
+}
+
+// The squares in the seal's reach on which one of those waves would sink it.
+pub fn traps(orcas: Pod, pack: Pack, from: Square) -> List<Square> {
+  threats = strikes(orcas, pack)
+  seal.destinations(pack, from).filter(to => {
+    not to.is_ashore() and threats.any(strike => strike.wave.forecast(pack, to) is none)
+  })
 }
 
 // How many turns an undisturbed seal needs to reach the shore from each square of ice.

@@ -5,6 +5,7 @@ import ./game { Game, Side }
 import ./hunt
 import ./notation
 import ./pod { Orders }
+import ./prospects
 import ./seal { Move }
 import ./story
 
@@ -67,11 +68,16 @@ table question(side: Side) -> Str {
 }
 
 // Either the ending, or a question for the side that's to move.
-fn Session.prompt(self) -> Text {
-  match @game.ending() {
-    some(ending) => story.ending_line(ending)
-    none => "Round {@game.round}. {question(@game.to_move)}"
+fn Session.prompt(self) -> List<Text> {
+  if @game.ending() is some(ending) { return [story.ending_line(ending)] }
+
+  var lines = List<Text>()
+  if @game.to_move == :seal {
+    traps = prospects.traps(@game.pod, @game.pack, @game.seal)
+    if not traps.is_empty() { lines.push(story.warning(traps)) }
   }
+
+  lines + ["Round {@game.round}. {question(@game.to_move)}"]
 }
 
 fn map_of(game: Game) -> List<Text> { [""] + chart.draw(game) }
@@ -84,7 +90,7 @@ pub fn Session.advance(edit self) -> List<Text> {
     lines.append(play_computer(edit @game))
   }
 
-  lines + map_of(@game) + [@prompt()]
+  lines + map_of(@game) + @prompt()
 }
 
 fn Session.preview(self, line: Str) -> List<Text> {
@@ -96,14 +102,14 @@ fn Session.preview(self, line: Str) -> List<Text> {
     none => "The chase would go on."
   }
 
-  events + map_of(trial) + ["{verdict} Nothing has moved yet.", @prompt()]
+  events + map_of(trial) + ["{verdict} Nothing has moved yet."] + @prompt()
 }
 
 fn Session.obey(edit self, line: Str) -> List<Text> {
   if line.strip_prefix("try ") is some(move) { return @preview(move.trim()) }
   match line {
-    "" | "map" => map_of(@game) + [@prompt()]
-    "help" | "?" => help.lines().map(text => copy text) + [@prompt()]
+    "" | "map" => map_of(@game) + @prompt()
+    "help" | "?" => help.lines().map(text => copy text) + @prompt()
     "hint" => ["The computer would play: {hint(@game)}"]
     "auto" => play_computer(edit @game) + @advance()
     "quit" => {

@@ -67,3 +67,12 @@ test "any line gets an answer, and a refusal changes nothing" (line: Text, is_se
   expect session.is_over() or not lines.is_empty()
   if lines.any(text => text.starts_with("No. ")) { expect session.game == before }
 }
+
+test "the seal is warned of the squares where the next wave could sink it" {
+  var session = Session.new(small_game(), :both)
+
+  // At b6 the seal would survive a wave of three, but not a wave of two.
+  expect session.answer("wait").has("Beware! The next wave could sink the seal at b6 and b8.")
+  _ = session.answer("stay")
+  expect not session.answer("xyz swim f1 g1 h1").any(line => line.starts_with("Beware!"))
+}

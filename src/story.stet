@@ -68,6 +68,10 @@ pub fn seal_turn(move: seal.Move, from: Square) -> Text {
   if to.is_ashore() { "The seal lunges for the beach." } else { "The seal shifts to {to.name()}." }
 }
 
+pub fn warning(traps: [Square]) -> Text {
+  "Beware! The next wave could sink the seal at {listed(traps.map(square => square.name()))}."
+}
+
 pub table ending_line(ending: Ending) -> Str {
   :shore  => "SHORE! The seal hauls out on the beach, and the orcas go hungry."
   :splash => "SPLASH! The seal is in the water, and the orcas have won."
