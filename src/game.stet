@@ -19,6 +19,8 @@ pub type Game {
   pub readonly to_move: Side = :orcas,
   pub readonly round: Int = 1,
 }
+  // No chase outlasts round 50.
+  claim 1 <= @round <= 50
 
 pub fn Game.new(take pack: Pack, orcas: Pod, seal_at: Square) -> Game {
   Game { pack, pod: orcas, seal: seal_at }
@@ -34,6 +36,9 @@ pub fn Game.thaw_line(self) -> Int { max(@round - thaw_round + 1, 0) * thaw_spee
 // Returns what each wave did, in order.
 pub fn Game.move_orcas(edit self, orders: Orders) -> List<Impact> {
   require @ending() is none and @to_move == :orcas
+  claim if fails { identical(self, old self) }
+  claim if succeeds { pod.is_within_breath(old @pod, orders) }
+  claim @pack.squares.size <= (old @pack).squares.size
 
   finishes = pod.obey(edit @pod, orders, @pack)
   var impacts = List<Impact>()
@@ -50,6 +55,12 @@ pub fn Game.move_orcas(edit self, orders: Orders) -> List<Impact> {
 
 pub fn Game.move_seal(edit self, move: seal.Move) {
   require @ending() is none and @to_move == :seal
+  claim if fails { identical(self, old self) }
+  claim if succeeds and @ending() is none { @round == old @round + 1 }
+
+  // Until the thaw, the seal's own move never puts it in the water.
+  claim if old @round <= 30 { @ending() != :splash }
+  claim @pack.squares.size <= (old @pack).squares.size
 
   match move {
     :go(to) => {

@@ -176,6 +176,8 @@ fn readiness(game: Game) -> Int {
 
 // Returns none if the orders are refused.
 fn value(game: Game, orders: Orders, routes: Routes) -> Int? {
+  claim result is none or pod.is_within_breath(game.pod, orders)
+
   var after = copy game
   impacts = after.move_orcas(orders) catch pod.Refusal(_) { return none }
   match after.ending() {
@@ -200,6 +202,7 @@ fn value(game: Game, orders: Orders, routes: Routes) -> Int? {
 
 pub fn plan(game: Game) -> Orders {
   require game.ending() is none and game.to_move == :orcas
+  claim pod.is_within_breath(game.pod, result)
 
   routes = Routes.new(game.pack)
   var rng = random.new(game.round)

@@ -5,6 +5,7 @@ import ./geometry { Direction, Square }
 pub type Ice = flat | weak | ridge
 
 pub type Pack { pub readonly squares: Map<Square, Ice> }
+  claim every square, _ in @squares { square.is_at_sea() }
 
 pub fn Pack.new() -> Pack { Pack { squares: Map() } }
 
@@ -25,9 +26,24 @@ pub fn Pack.is_open_water(self, square: Square) -> Bool {
 
 // Returns the squares that `links` leads to from `start`, in any number of steps, and `start` too.
 fn spread(start: Square, links: fn(Square) -> List<Square>) -> Set<Square> {
+  claim result.has(start)
+  claim every square in result {
+    every next in links(square) { result.has(next) }
+  }
+
   var found = Set.of([start]), waiting: List<Square> = [start]
   while waiting.pop() is some(square) {
-    for next in links(square) {
+    invariant every done in found {
+      waiting.has(done) or every next in links(done) { found.has(next) }
+    }
+
+    linked = links(square)
+    for index, next in linked {
+      invariant every earlier in linked[..index] { found.has(earlier) }
+      invariant every done in found {
+        done == square or waiting.has(done) or every other in links(done) { found.has(other) }
+      }
+
       if not found.has(next) {
         found.add(next)
         waiting.push(next)
@@ -46,14 +62,27 @@ pub fn Pack.floe(self, start: Square) -> Set<Square> {
 
 pub fn Pack.weak_line(self, start: Square) -> Set<Square> {
   require @at(start) == :weak
+  claim result.has(start)
+  claim every square in result { @at(square) == :weak }
 
   spread(start, square => square.neighbors().filter(next => @at(next) == :weak))
+}
+
+// Each square is as it was, or else it was weak and is now water.
+spec fn is_cracked_from(after: Pack, before: Pack) -> Bool {
+  every square: Square {
+    after.at(square) == before.at(square)
+      or (before.at(square) == :weak and not after.has_ice(square))
+  }
 }
 
 // Crumbles the whole weak line that passes through `start`, and returns the squares that it
 // covered.
 pub fn Pack.crack(edit self, start: Square) -> Set<Square> {
   require @at(start) == :weak
+  claim is_cracked_from(self, old self)
+  claim @squares.size <= (old @squares).size
+  claim not @has_ice(start)
 
   line = @weak_line(start)
   @squares.retain((square, _) => not line.has(square))
@@ -70,12 +99,35 @@ pub fn Pack.melt_west_of(edit self, column: Int) {
   @squares.retain((square, _) => square.column >= column)
 }
 
+// The ice that touches `square` now, or would if that moved one step.
+fn Pack.ice_touching(self, square: Square, direction: Direction) -> List<Square> {
+  claim if @has_ice(square.step(direction)) { result.has(square.step(direction)) }
+
+  var around = List<Square>()
+  around.extend(square.neighbors())
+  around.extend(square.step(direction).neighbors())
+  prove around[Int(direction)] == square.step(direction) by { cases direction }
+  around.filter(next => @has_ice(next))
+}
+
 // Returns all the ice that has to move if the floe at `start` does. That includes any floe that
 // it would touch, so that fragments always keep water between them and never join up again.
 fn Pack.raft(self, start: Square, direction: Direction) -> Set<Square> {
-  spread(start, square => {
-    (square.neighbors()[..] + square.step(direction).neighbors()).filter(next => @has_ice(next))
-  })
+  require @has_ice(start)
+  claim result.has(start)
+  claim every square in result {
+    if @has_ice(square.step(direction)) { result.has(square.step(direction)) }
+  }
+
+  raft = spread(start, square => @ice_touching(square, direction))
+  prove every square in raft { @has_ice(square) }
+  prove every square in raft {
+    if @has_ice(square.step(direction)) {
+      @ice_touching(square, direction).has(square.step(direction))
+    }
+  }
+
+  raft
 }
 
 fn runs_aground(raft: Set<Square>, direction: Direction) -> Bool {
@@ -92,12 +144,29 @@ pub fn Pack.is_jammed(self, start: Square, direction: Direction) -> Bool {
 // that the moved ice was on. If any of it would hit land, none of it moves.
 pub fn Pack.push(edit self, start: Square, direction: Direction) -> Set<Square> {
   require @has_ice(start)
+  claim result.is_empty() or result.has(start)
+
+  // No two squares of ice land on one square, each arrives as it was, and there are no others.
+  claim every one, _ in old @squares {
+    every other, _ in old @squares {
+      one == other or carried(one, result, direction) != carried(other, result, direction)
+    }
+  }
+
+  claim every square, ice in old @squares { @at(carried(square, result, direction)) == ice }
+  claim @squares.size == (old @squares).size
 
   raft = @raft(start, direction)
   if runs_aground(raft, direction) { return Set() }
 
   var moved = Map<Square, Ice>()
-  for square, ice in @squares { moved[carried(square, raft, direction)] = ice }
+  for square, ice in @squares {
+    invariant moved.size + _rest.size() == @squares.size
+    invariant every later, _ in _rest { not moved.has(carried(later, raft, direction)) }
+
+    moved[carried(square, raft, direction)] = ice
+  }
+
   @squares = moved
   raft
 }

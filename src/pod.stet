@@ -82,8 +82,16 @@ fn Orca.destination(self, order: Order) -> Square {
   }
 }
 
+pub spec fn is_within_breath(pod: Pod, orders: Orders) -> Bool {
+  every i in 0..pod_size {
+    if orders[i] is :run(_, length) { length <= pod[i].breath }
+  }
+}
+
 // The orcas all move at once and can dive past each other, but can't stop on the same square.
 pub fn refusal(pod: Pod, orders: Orders, pack: Pack) -> Refusal? {
+  claim if result is none { is_within_breath(pod, orders) }
+
   for index, orca in pod {
     if orca.obstacle(orders[index], pack) is some(obstacle) {
       return Refusal { orca: index, obstacle }
@@ -128,8 +136,33 @@ fn Orca.obey(edit self, order: Order, pack: Pack) {
   }
 }
 
+spec fn ends_run(orca: Orca, order: Order, heading: Direction) -> Bool {
+  match order {
+    :run(direction, length) => direction == heading and 2 <= length <= 3
+    :carry_on => orca.charge?.direction == heading
+    :breathe | :swim(_) => false
+  }
+}
+
 // Carries out one turn's orders, and returns the runs that finish in it.
 pub fn obey(edit pod: Pod, orders: Orders, pack: Pack) -> List<Finish> {
+  claim fails == (refusal(old pod, orders, pack) is not none)
+  claim if fails { pod == old pod }
+  claim if succeeds {
+    every i in 0..pod_size {
+      if orders[i] is :run(_, length) { pod[i].breath == (old pod)[i].breath - length }
+    }
+  }
+
+  // Only an orca that ends a run in this turn makes a wave, from where and how it ended.
+  claim if succeeds {
+    every finish in result {
+      any i in 0..pod_size {
+        finish.at == pod[i].at and ends_run((old pod)[i], orders[i], finish.direction)
+      }
+    }
+  }
+
   if refusal(pod, orders, pack) is some(reason) { fail reason }
 
   var finishes = List<Finish>()

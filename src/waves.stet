@@ -14,6 +14,19 @@ pub data Finish { at: Square, direction: Direction, lift: Int }
 
 // The runs that raised a wave, in the order of their lanes.
 pub type Wave { pub readonly finishes: List<Finish> } where finishes.size > 0
+  // They all face the same way, and each ended in the lane next to the one before.
+  claim every finish in @finishes { finish.direction == @finishes[0].direction }
+  claim every i in 1..@finishes.size {
+    are_side_by_side(@finishes[i - 1].at, @finishes[i].at, @finishes[0].direction)
+  }
+
+spec fn are_side_by_side(left: Square, right: Square, heading: Direction) -> Bool {
+  if heading is :east | :west {
+    right.column == left.column and right.row == left.row + 1
+  } else {
+    right.row == left.row and right.column == left.column + 1
+  }
+}
 
 fn are_abreast(left: Finish, right: Finish) -> Bool {
   left.direction == right.direction and right.at == left.at.step(left.direction.across())
@@ -21,13 +34,18 @@ fn are_abreast(left: Finish, right: Finish) -> Bool {
 
 // Takes the runs that ended in one turn, and joins those that ended side by side.
 pub fn combine(finishes: [Finish]) -> List<Wave> {
+  // Each run goes into exactly one wave.
+  claim is_permutation(result.flat_map(wave => wave.finishes), finishes)
+
   in_order = finishes.sorted_by(finish => {
     direction = finish.direction
     (Int(direction), finish.at.along(direction), finish.at.along(direction.across()))
   })
 
   var waves = List<Wave>()
-  for finish in in_order {
+  for index, finish in in_order {
+    invariant waves.flat_map(wave => wave.finishes) == in_order[..index]
+
     if edit waves.last() is some(wave)
         and are_abreast(wave.finishes[wave.finishes.size - 1], finish) {
       wave.finishes.push(finish)
@@ -117,6 +135,8 @@ pub data Impact {
 
 // The wave washes the seal along, then breaks weak lines and ridges, and then pushes the pieces.
 pub fn Wave.strike(self, edit pack: Pack, seal: Square) -> Impact {
+  claim pack.squares.size <= (old pack).squares.size
+
   landing = @slide(pack, seal)
   var impact = Impact { wave: self, washed: seal.distance(landing), seal: landing }
 
