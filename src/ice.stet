@@ -106,7 +106,7 @@ fn Pack.ice_touching(self, square: Square, direction: Direction) -> List<Square>
   var around = List<Square>()
   around.extend(square.neighbors())
   around.extend(square.step(direction).neighbors())
-  prove around[Int(direction)] == square.step(direction) by { cases direction }
+  prove around[Int(direction)] == square.step(direction)
   around.filter(next => @has_ice(next))
 }
 
