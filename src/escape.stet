@@ -16,8 +16,7 @@ fn move_cost(game: Game, move: Move, routes: Routes) -> Int? {
     return if ending == :shore { 0 } else { 10 * splash_cost }
   }
 
-  // A drift counts as a step to the shore even if it ends in a jam, or the seal would wait for
-  // ever.
+  // A drift counts as progress even if it ends in a jam, or the seal would never make it.
   turns = if move == :drift {
     min(sea_columns - after.seal.column, routes.turns_from(game.seal))
   } else {

@@ -74,7 +74,7 @@ pub fn traps(orcas: Pod, pack: Pack, from: Square) -> List<Square> {
   })
 }
 
-// How many turns an undisturbed seal needs to reach the shore from each square of ice.
+// About how many turns an undisturbed seal needs to reach the shore from each square of ice.
 pub type Routes { turns: Map<Square, Int> }
 
 pub fn Routes.new(pack: Pack) -> Routes {

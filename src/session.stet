@@ -35,7 +35,9 @@ fn play_orders(edit game: Game, orders: Orders) -> List<Text> {
 fn play_move(edit game: Game, move: Move) -> List<Text> {
   from = game.seal
   game.move_seal(move)
-  [story.seal_turn(move, from)]
+  var lines: List<Text> = [story.seal_turn(move, from)]
+  if game.ending() == :splash { lines.push(story.thawed) }
+  lines
 }
 
 // Plays a typed turn for the side that's to move. If it fails, the game is as it was.

@@ -76,3 +76,10 @@ test "the seal is warned of the squares where the next wave could sink it" {
   _ = session.answer("stay")
   expect not session.answer("xyz swim f1 g1 h1").any(line => line.starts_with("Beware!"))
 }
+
+test "a seal that's lost to the thaw is told so" {
+  var session = Session.new(small_game(), :both)
+  var lines = List<Text>()
+  while not session.is_over() { lines = session.answer("wait") }
+  expect lines[..2].join(" ") == "The seal lies still. The thaw melts the ice under it."
+}

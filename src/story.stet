@@ -68,6 +68,8 @@ pub fn seal_turn(move: seal.Move, from: Square) -> Text {
   if to.is_ashore() { "The seal lunges for the beach." } else { "The seal shifts to {to.name()}." }
 }
 
+pub const thawed = "The thaw melts the ice under it."
+
 pub fn warning(traps: [Square]) -> Text {
   "Beware! The next wave could sink the seal at {listed(traps.map(square => square.name()))}."
 }
