@@ -46,7 +46,7 @@ SPLASH! The seal is in the water, and the orcas have won.
 - A wave is made only of runs that ended side by side, facing the same way, and each run goes into
   exactly one wave. Only an orca that ends its run in a turn counts as finishing in it.
 - A crack only turns weak ice into water, and no turn of either side leaves more ice than before.
-- A push never lands two squares of ice on one, keeps every square as it was, and keeps it at sea.
+- A push never lands two squares of ice on one, and neither makes, loses nor changes any ice.
 - No run is accepted that's longer than the orca's breath, and it costs its length. The computer
   never plans such a run, because it keeps only plans that the rules accept.
 - A move or a set of orders that's refused leaves the game as it was.

@@ -2,12 +2,12 @@
 import random
 import ./game { Game }
 import ./geometry { Direction, Square }
-import ./pod { Order, Orders, full_breath, pod_size, run_speed, shortest_run, swim_range }
+import ./pod {
+  Order, Orders, all_breathe, full_breath, pod_size, run_speed, shortest_run, swim_range,
+}
 import ./prospects { Routes, exposure, strikes }
 import ./seal
 import ./waves
-
-const all_breathe: Orders = [:breathe, :breathe, :breathe]
 
 // Each way to give the orcas their places in a line.
 const seatings: [[Int; pod_size]; 6] = [

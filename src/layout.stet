@@ -1,5 +1,4 @@
 // Lays out a new sea from a seed.
-import arrays
 import random { Rng }
 import ./game { Game }
 import ./geometry { Direction, Square, sea_columns, sea_rows }
@@ -93,6 +92,8 @@ fn add_trail(edit pack: Pack, edit rng: Rng, start: Plot) {
   }
 }
 
+fn orca_in_row(row: Int) -> Orca { Orca { at: Square { column: 0, row } } }
+
 pub fn new_game(seed: u64) -> Game {
   var rng = random.new(seed), pack = Pack.new()
   home = Plot { corner: seal_start.step(:west, 2).step(:north, 2), width: 7, height: 5 }
@@ -105,6 +106,5 @@ pub fn new_game(seed: u64) -> Game {
     if plot.is_clear(pack, gap: rng.between(1, 2)) { plot.add_floe(edit pack, edit rng) }
   }
 
-  orcas = arrays.map([3, 6, 9], row => Orca { at: Square { column: 0, row } })
-  Game.new(pack, orcas, seal_start)
+  Game.new(pack, [orca_in_row(3), orca_in_row(6), orca_in_row(9)], seal_start)
 }

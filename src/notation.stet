@@ -1,8 +1,7 @@
 // Reads and writes the lines in which players give their moves. Lines are in lower case by now.
-import arrays
 import ./game { Game }
 import ./geometry { Direction, Square, parse_square }
-import ./pod { Order, Orders, names, pod_size }
+import ./pod { Order, Orders, all_breathe, names, pod_size }
 import ./seal { Move }
 
 pub table Mistake | message: Str {
@@ -77,7 +76,8 @@ fn parse_action(words: [Str], count: Size) -> List<Order> {
 
 // A line holds the whole pod's turn. An orca that isn't named gets its default order.
 pub fn parse_orders(line: Str, game: Game) -> Orders {
-  var orders = arrays.map(game.pod, orca => orca.default_order(game.pack))
+  var orders = all_breathe
+  for index, orca in game.pod { orders[index] = orca.default_order(game.pack) }
   if line == "wait" { return orders }
 
   var is_named = [false; pod_size]

@@ -24,6 +24,8 @@ pub type Order = breathe | swim(Square) | run(direction: Direction, length: Int)
 
 pub type Orders = [Order; pod_size]
 
+pub const all_breathe: Orders = [:breathe, :breathe, :breathe]
+
 pub type Obstacle =
   | too_far(Square)
   | no_open_water(Square)

@@ -1,5 +1,4 @@
 // What both computer players want to know: which waves could come next, and how far off safety is.
-import arrays
 import ./geometry { Direction, Square, sea_columns }
 import ./ice { Pack }
 import ./pod { Orders, Pod, run_speed, shortest_run }
@@ -53,7 +52,7 @@ pub fn strikes(orcas: Pod, pack: Pack) -> List<Strike> {
         .group_by(dash => dash.finish.at.along(direction)) {
       for wave in waves.combine(level.map(dash => dash.finish))
           .flat_map(whole => with_parts(whole)) {
-        var orders = arrays.map(orcas, _ => pod.Order.breathe)
+        var orders = pod.all_breathe
         for dash in level {
           if wave.finishes.has(dash.finish) { orders[dash.orca] = dash.order }
         }
