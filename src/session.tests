@@ -83,3 +83,61 @@ test "a seal that's lost to the thaw is told so" {
   while not session.is_over() { lines = session.answer("wait") }
   expect lines[..2].join(" ") == "The seal lies still. The thaw melts the ice under it."
 }
+
+// Types the lines, which slashes separate, in a game of two people. Returns the last answer too.
+fn after_typing(seed: u64, typed: Str) -> (Session, List<Text>) {
+  var session = Session.new(layout.new_game(seed), :both), lines = List<Text>()
+  for line in typed.split('/') { lines = session.answer(line) }
+  (session, lines)
+}
+
+fn warning_after(seed: u64, typed: Str) -> Text {
+  (_, lines) = after_typing(seed, typed)
+  lines.filter(line => line.starts_with("Beware!")).join("\n")
+}
+
+// Y and Z could both end a run on h7.
+const shared_finish = "xyz swim g3 h3 h4 / ee / xy run e 2, z breathe"
+
+// Z lies where Y's run would end, and has to swim off.
+const orca_in_way = "xyz swim f3 g3 h3 / stay / z swim g5"
+
+// Y and Z can break off their long runs for short ones.
+const broken_off = "xyz swim i1 j1 k1 / e / yz run e 4"
+
+test "the warning counts every way to raise one wave" {
+  (seed, typed, squares) = each(
+    (199, "xyz swim g3 h3 h4", "g6, f7, g7, h7, f8, h8, i8 and h9"),
+    (199, shared_finish, "i10"),
+    (3, "xyz swim f3 g3 h3", "f7, g7, h7, e8, f8, g8, h8, i8 and h9"),
+    (3, orca_in_way, "e8, f8, g8, h8 and h9"),
+    (4, broken_off, "g7, h8, e9, f9, g9, h9, i9 and h10"),
+    (4, "xyz swim i1 j1 k1 / e / yz run e 5", "g7, h8, e9, f9, g9, h9, i9 and h10"),
+    (7, "xyz swim i1 j1 k1 / ne / xyz run e 4", "e9, f9, h9, f10 and g10"),
+  )
+
+  expect warning_after(u64(seed), typed)
+    == "Beware! The next wave could sink the seal at {squares}."
+}
+
+test "where a person's orders would sink the seal, so does the hint" {
+  (seed, typed, orders) = each(
+    (199, "{shared_finish} / ss", "xy run e 2"),
+    (3, "{orca_in_way} / stay", "xy run e 2, z swim h5"),
+    (4, "{broken_off} / stay", "yz run e 2"),
+  )
+
+  var session = after_typing(u64(seed), typed).0
+  advice = session.answer("hint")[0].trim_prefix("The computer would play: ")
+  for line in [orders, advice] {
+    expect session.answer("try {line}").has("That would be a splash. Nothing has moved yet.")
+  }
+}
+
+test "the seal's hint keeps off a square that a broken-off run could sink" {
+  opening = "xyz swim e3 f3 g3 / ee / xy run e 2, z swim g5 / s / xyz swim g8 h8 h9 / n"
+  typed = "{opening} / xz swim f5 g5, y breathe / s / x swim g9, y breathe, z run e 4"
+  var session = after_typing(80, typed).0
+  expect session.answer("hint") != ["The computer would play: n"]
+  expect warning_after(80, typed).contains("g10")
+}
