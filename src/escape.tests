@@ -1,6 +1,7 @@
 import ./layout
 import ./sketch { pack_of, pod_at, square }
 import ./pod
+import ./skirmish
 
 fn seal_turn(rows: [Str], orcas: pod.Pod, seal_at: Str) -> Game {
   var game = Game.new(pack_of(rows), orcas, square(seal_at))
@@ -28,4 +29,16 @@ test "a seal that's left alone reaches the shore" {
   }
 
   expect game.ending() == :shore
+}
+
+fn is_safe(game: Game, move: Move) -> Bool {
+  var after = copy game
+  after.move_seal(move) catch seal.Refusal(_) { return false }
+  after.ending() != :splash and not skirmish.one_wave_sinks(after)
+}
+
+test "if any move is safe from one wave and the thaw, the seal makes such a move" (seed: u64) {
+  game = skirmish.draw(seed)
+  moves = [Move.drift] + game.seal.squares_within(seal.stride).map(to => Move.go(to))
+  expect is_safe(game, plan(game)) or not moves.any(move => is_safe(game, move))
 }

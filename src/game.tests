@@ -1,5 +1,9 @@
 import ./sketch { pack_of, pod_at, square }
 
+pub fn seal_to_move(take pack: Pack, orcas: Pod, seal_at: Square) -> Game {
+  Game { pack, pod: orcas, seal: seal_at, to_move: :seal }
+}
+
 // A game in which the seal is to move.
 fn seal_turn(rows: [Str], seal_at: Str, orca_at: Str = "m1", first_column: Int = 1) -> Game {
   pack = pack_of(rows, first_column)

@@ -1,6 +1,7 @@
 import ./escape
 import ./layout
 import ./sketch { pack_of, pod_at, square }
+import ./skirmish
 
 // A seal in the middle of a small floe, with open water all round.
 fn small_floe(orcas: pod.Pod) -> Game {
@@ -42,5 +43,14 @@ test "two computer players make only legal moves, and never add ice" {
     _ = game.move_orcas(plan(game))
     if game.ending() is none { game.move_seal(escape.plan(game)) }
     expect game.pack.squares.size <= ice
+  }
+}
+
+test "when one wave can sink the seal, the orcas sink it" (seed: u64) {
+  var games = skirmish.after_each_step(skirmish.draw(seed))
+  for edit game in games {
+    if not skirmish.one_wave_sinks(game) { continue }
+    _ = game.move_orcas(plan(game))
+    expect game.ending() == :splash
   }
 }

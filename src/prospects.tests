@@ -3,6 +3,7 @@ import ./layout
 import ./sketch { pack_of, square }
 import ./hunt
 import ./escape
+import ./skirmish
 
 test "a route takes the floes where they're quicker than drifting" {
   routes = Routes.new(pack_of(["#.###.#", "", "", "#"], first_column: 34))
@@ -21,21 +22,6 @@ test "however the ice lies against the shore, the seal isn't stranded" (
   expect pack.squares.all((at, _) => routes.turns_from(at) >= 1)
 }
 
-// Tries every way that the orcas could run in one direction, on a copy of the game.
-fn can_sink_with_one_wave(position: Game) -> Bool {
-  for direction in Direction.all {
-    choices: List<pod.Order> = [:breathe, :carry_on, :run(direction, 2), :run(direction, 3)]
-    for choice in 0..64 {
-      var trial = copy position
-      orders = [choices[choice % 4], choices[choice / 4 % 4], choices[choice / 16]]
-      impacts = trial.move_orcas(orders) catch pod.Refusal(_) { continue }
-      if trial.ending() == :splash and impacts.size == 1 { return true }
-    }
-  }
-
-  false
-}
-
 test "the squares that count as traps are those where a search of the runs finds a splash" {
   var position = layout.new_game(u64(each(0..3)))
   while position.ending() is none and position.round <= 12 {
@@ -44,9 +30,15 @@ test "the squares that count as traps are those where a search of the runs finds
 
     known = traps(position.pod, position.pack, position.seal)
     for to in seal.destinations(position.pack, position.seal) {
-      expect known.has(to) == can_sink_with_one_wave(Game.new(position.pack, position.pod, to))
+      expect known.has(to) == skirmish.one_wave_sinks(Game.new(position.pack, position.pod, to))
     }
 
     position.move_seal(escape.plan(position))
   }
+}
+
+test "the traps are just the squares in reach where one wave could sink the seal" (seed: u64) {
+  position = skirmish.draw(seed)
+  sunk = skirmish.after_each_step(position).filter(after => skirmish.one_wave_sinks(after))
+  expect traps(position.pod, position.pack, position.seal) == sunk.map(after => after.seal)
 }
