@@ -1,7 +1,7 @@
 // What both computer players want to know: which waves could come next, and how far off safety is.
 import ./geometry { Direction, Square, sea_columns }
 import ./ice { Pack }
-import ./pod { Orders, Pod, run_speed, shortest_run }
+import ./pod { Orders, Pod, run_speed, shortest_run, swim_range }
 import ./seal
 import ./waves { Finish, Wave }
 
@@ -15,11 +15,8 @@ fn dashes(orcas: Pod, pack: Pack, direction: Direction) -> List<Dash> {
   var found = List<Dash>()
   for index, orca in orcas {
     var orders = List<pod.Order>()
-    if orca.charge?.direction == direction {
-      orders.push(:carry_on)
-    } else {
-      for length in shortest_run..=run_speed { orders.push(:run(direction, length)) }
-    }
+    if orca.charge?.direction == direction { orders.push(:carry_on) }
+    for length in shortest_run..=run_speed { orders.push(:run(direction, length)) }
 
     for order in orders {
       if orca.obstacle(order, pack) is none and orca.finish(order) is some(finish) {
@@ -31,17 +28,33 @@ fn dashes(orcas: Pod, pack: Pack, direction: Direction) -> List<Dash> {
   found
 }
 
-// A wave, and the smaller ones that only some of its orcas would raise. Those matter too, since
-// one may leave the seal on a weak line that the whole wave would wash it past.
-fn with_parts(wave: Wave) -> List<Wave> {
-  var parts = List<Wave>()
-  for first in 0..wave.finishes.size {
-    for last in first..wave.finishes.size {
-      parts.append(waves.combine(wave.finishes[first..=last]))
-    }
+// Each line of dashes that starts with `first` and goes on side by side. Short lines matter too,
+// since a small wave may leave the seal on a weak line that a bigger one would wash it past.
+fn lines_from(first: Dash, others: [Dash]) -> List<List<Dash>> {
+  var lines: List<List<Dash>> = [[first]]
+  for next in others {
+    if not waves.are_abreast(first.finish, next.finish) { continue }
+    for rest in lines_from(next, others) { lines.push([first] + rest) }
   }
 
-  parts
+  lines
+}
+
+// Has any resting orca swim off a square that another is bound for. Returns none if there's no way
+// to make the orders legal.
+fn make_way(orcas: Pod, pack: Pack, orders: Orders) -> Orders? {
+  refusal = pod.refusal(orcas, orders, pack) else return orders
+  :crowded(square) = refusal.obstacle else return none
+  in_way = try orcas.find_where(orca => orca.at == square)
+  if orders[in_way] != :breathe { return none }
+
+  for to in square.squares_within(swim_range).sorted_by(to => to.distance(square)) {
+    var moved = orders
+    moved[in_way] = :swim(to)
+    if make_way(orcas, pack, moved) is some(legal) { return legal }
+  }
+
+  none
 }
 
 // Every wave that the orcas could raise this turn, one at a time.
@@ -50,14 +63,13 @@ pub fn strikes(orcas: Pod, pack: Pack) -> List<Strike> {
   for direction in Direction.all {
     for _, level in dashes(orcas, pack, direction)
         .group_by(dash => dash.finish.at.along(direction)) {
-      for wave in waves.combine(level.map(dash => dash.finish))
-          .flat_map(whole => with_parts(whole)) {
-        var orders = pod.all_breathe
-        for dash in level {
-          if wave.finishes.has(dash.finish) { orders[dash.orca] = dash.order }
-        }
+      in_lanes = level.sorted_by(dash => dash.finish.at.along(direction.across()))
+      for line in in_lanes.flat_map(first => lines_from(first, level)) {
+        var runs = pod.all_breathe
+        for dash in line { runs[dash.orca] = dash.order }
 
-        if pod.refusal(orcas, orders, pack) is none { found.push(Strike { wave, orders }) }
+        orders = make_way(orcas, pack, runs) else continue
+        found.push(Strike { wave: waves.combine(line.map(dash => dash.finish))[0], orders })
       }
     }
   }

@@ -1,6 +1,6 @@
 import ./game { Game }
 import ./layout
-import ./sketch { pack_of, square }
+import ./sketch { pack_of, pod_at, square }
 import ./hunt
 import ./escape
 import ./skirmish
@@ -41,4 +41,16 @@ test "the traps are just the squares in reach where one wave could sink the seal
   position = skirmish.draw(seed)
   sunk = skirmish.after_each_step(position).filter(after => skirmish.one_wave_sinks(after))
   expect traps(position.pod, position.pack, position.seal) == sunk.map(after => after.seal)
+}
+
+// X can only finish its long run, where Y lies. Y can only swim to where Z lies.
+test "one orca makes way for another that makes way, if there's water for both" {
+  var orcas = pod_at("a1", "a2", "a7")
+  orcas[0].charge = pod.Charge { direction: :east, squares_left: 1 }
+  solid = ["#############"; 7]
+  roomy = strikes(orcas, pack_of(["#.####.####.#"] + solid))
+  expect roomy.map(strike => strike.orders)
+    == [[:carry_on, :swim(square("a7")), :swim(square("a12"))]]
+
+  expect strikes(orcas, pack_of(["#.####.######"] + solid)).is_empty()
 }

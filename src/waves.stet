@@ -28,7 +28,7 @@ spec fn are_side_by_side(left: Square, right: Square, heading: Direction) -> Boo
   }
 }
 
-fn are_abreast(left: Finish, right: Finish) -> Bool {
+pub fn are_abreast(left: Finish, right: Finish) -> Bool {
   left.direction == right.direction and right.at == left.at.step(left.direction.across())
 }
 
