@@ -1,7 +1,9 @@
 import ./sketch { pack_of, pod_at, square }
 
-pub fn seal_to_move(take pack: Pack, orcas: Pod, seal_at: Square) -> Game {
-  Game { pack, pod: orcas, seal: seal_at, to_move: :seal }
+pub fn seal_to_move(take pack: Pack, orcas: Pod, seal_at: Square, round: Int = 1) -> Game {
+  require 1 <= round <= 50
+
+  Game { pack, pod: orcas, seal: seal_at, to_move: :seal, round }
 }
 
 // A game in which the seal is to move.

@@ -141,3 +141,12 @@ test "the seal's hint keeps off a square that a broken-off run could sink" {
   expect session.answer("hint") != ["The computer would play: n"]
   expect warning_after(80, typed).contains("g10")
 }
+
+test "the warning goes by the ice that the thaw will leave, and names no square that melts" {
+  pack = pack_of(["", each("####", ".###")])
+  position = game.seal_to_move(pack, pod_at("a8", "b8", "m20"), square("b3"), round: 31)
+  var session = Session.new(position, :both)
+  expect session.answer("map").has("Beware! The next wave could sink the seal at b3.")
+  _ = session.answer("stay")
+  expect session.answer("xy run w 2").last() == story.ending_line(:splash)
+}
