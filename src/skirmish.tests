@@ -82,5 +82,8 @@ pub fn draw(seed: u64) -> Game {
     }
   }
 
-  game.seal_to_move(pack, orcas, seal_at)
+  // In half of the fights, the thaw is about to reach the seal or the ice beside it.
+  thaw_rounds = (seal_at.column + rng.between(0, 2)) / game.thaw_speed
+  round = pick(edit rng, [1, game.thaw_round - 1 + thaw_rounds])
+  game.seal_to_move(pack, orcas, seal_at, round)
 }
