@@ -1,4 +1,5 @@
 // What both computer players want to know: which waves could come next, and how far off safety is.
+import ./game { Game }
 import ./geometry { Direction, Square, sea_columns }
 import ./ice { Pack }
 import ./pod { Orders, Pod, run_speed, shortest_run, swim_range }
@@ -77,11 +78,16 @@ pub fn strikes(orcas: Pod, pack: Pack) -> List<Strike> {
   found
 }
 
-// The squares in the seal's reach on which one of those waves would sink it.
-pub fn traps(orcas: Pod, pack: Pack, from: Square) -> List<Square> {
-  threats = strikes(orcas, pack)
-  seal.destinations(pack, from).filter(to => {
-    not to.is_ashore() and threats.any(strike => strike.wave.forecast(pack, to) is none)
+// The squares in the seal's reach on which one of those waves would sink it. The thaw comes between
+// the seal's move and the wave, so this goes by the ice that will be left.
+pub fn traps(game: Game) -> List<Square> {
+  require game.to_move == :seal
+
+  var left = copy game.pack
+  left.melt_west_of(game.thaw_line())
+  threats = strikes(game.pod, left)
+  seal.destinations(game.pack, game.seal).filter(to => {
+    left.has_ice(to) and threats.any(strike => strike.wave.forecast(left, to) is none)
   })
 }
 

@@ -1,4 +1,3 @@
-import ./game { Game }
 import ./layout
 import ./sketch { pack_of, pod_at, square }
 import ./hunt
@@ -28,7 +27,7 @@ test "the squares that count as traps are those where a search of the runs finds
     _ = position.move_orcas(hunt.plan(position))
     if position.ending() is not none { break }
 
-    known = traps(position.pod, position.pack, position.seal)
+    known = traps(position)
     for to in seal.destinations(position.pack, position.seal) {
       expect known.has(to) == skirmish.one_wave_sinks(Game.new(position.pack, position.pod, to))
     }
@@ -40,7 +39,7 @@ test "the squares that count as traps are those where a search of the runs finds
 test "the traps are just the squares in reach where one wave could sink the seal" (seed: u64) {
   position = skirmish.draw(seed)
   sunk = skirmish.after_each_step(position).filter(after => skirmish.one_wave_sinks(after))
-  expect traps(position.pod, position.pack, position.seal) == sunk.map(after => after.seal)
+  expect traps(position) == sunk.map(after => after.seal)
 }
 
 // X can only finish its long run, where Y lies. Y can only swim to where Z lies.

@@ -75,7 +75,7 @@ fn Session.prompt(self) -> List<Text> {
 
   var lines = List<Text>()
   if @game.to_move == :seal {
-    traps = prospects.traps(@game.pod, @game.pack, @game.seal)
+    traps = prospects.traps(@game)
     if not traps.is_empty() { lines.push(story.warning(traps)) }
   }
 
