@@ -184,7 +184,8 @@ fn value(game: Game, orders: Orders, routes: Routes) -> Int? {
     some(:splash) => splash_value
     some(:shore) => -2 * splash_value
     none => {
-      threat = if impacts.is_empty() {
+      // Routes are slow to work out, and many waves leave the ice as it was.
+      threat = if impacts.is_empty() or after.pack == game.pack {
         pressure(after, routes)
       } else {
         pressure(after, Routes.new(after.pack))
