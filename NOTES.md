@@ -1,20 +1,20 @@
 # Notes
 
 ## Open questions about the spec
-SPEC.md is a brief, so the board, the numbers and the commands are choices made here.
-- Is finishing together in the same direction enough for waves to combine? Here the orcas also have to finish side by side, as the brief's first lines say.
-- May cracking lose ice? Here it does: a weak line is one square wide, and crumbles into open water.
-- Can a seal that's washed off climb back? Here it can't. The first splash ends the game.
-- Should a standoff be allowed to last? Here it isn't: orcas could drive the seal back for ever, so a thaw was added, which the brief doesn't mention.
+- The warning "leaves out the thaw". Should it also ignore what the thaw does to the next wave? Here it doesn't, because rule 9 says "exactly": it goes by the ice that will be left when the orcas move. It never names a square that melts first.
 
 ## Rules that must always hold
 1. Waves combine only when orcas finish their runs together, side by side, in the same direction.
-2. Cracking never creates ice, and breaks only weak lines.
+2. Cracking never creates ice, and breaks only weak lines. A cracked line becomes open water.
 3. Fragments never overlap, and pushing them neither makes nor loses ice.
 4. No orca runs farther than its breath allows, and the computer never plans such a run.
-5. The seal is on ice for as long as the chase goes on, and the chase ends only at the shore or with a splash.
+5. The seal is on ice for as long as the chase goes on, and the chase ends only at the shore or with a splash. The first splash ends the game.
 6. An order that's refused changes nothing, and doesn't cost the turn.
 7. The same seed and the same lines give the same game.
+8. No standoff lasts: from round 31, a thaw melts the ice from the west.
+9. "Beware!" names exactly those squares in the seal's reach where one wave could sink it on the orcas' next turn. Every legal line of orders that raises just one wave counts, whatever the other orcas do in that turn.
+10. When one wave can sink the seal now, the computer's orcas sink it.
+11. The computer's seal never ends its move where one wave could sink it, if it has a move that's safe from both that and the thaw.
 
 ## Other rules that a player would notice
 These are beyond the rules in src/help.txt, which the game prints.
@@ -25,5 +25,5 @@ These are beyond the rules in src/help.txt, which the game prints.
 - The edges of the sea, other than the shore, stop a sliding seal.
 - Swimming costs no breath. A long run is paid for when it starts, and nothing is given back if another order or drifting ice breaks it off.
 - Orcas dive past each other, but two can't end a turn on one square. They don't block the seal or the ice.
-- The "Beware!" line covers each single wave that could come next. It leaves out two waves in one turn, where a drift would lead, and the thaw, which has its own line.
+- The "Beware!" line leaves out two waves in one turn, where a drift would lead, and the thaw, which has its own line.
 - Case doesn't matter, and an empty line shows the map. `quit` or the end of input stops the game, with exit code 0.

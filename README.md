@@ -62,4 +62,8 @@ lookups are checked as it runs.
   way to the shore.
 - That the computer's moves are legal in other ways, and sensible. Against itself, it gets the seal
   ashore in about one game of three.
-- The seeded seas, the warnings, the map, the reading of lines, and that a seed replays a game.
+- That "Beware!" names just the squares in reach where one wave could sink the seal, that the
+  computer's orcas never pass up such a wave, and that its seal avoids one if it safely can. These
+  are compared with a search of the orcas' legal turns, in close fights drawn at random. None of
+  them covers two waves in one turn.
+- The seeded seas, the map, the reading of lines, and that a seed replays a game.
