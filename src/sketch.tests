@@ -1,6 +1,7 @@
 // Lets tests draw their ice: # is flat, : is weak, ^ is a ridge, and anything else is water.
+import random { Rng }
 import ./geometry { Square, parse_square }
-import ./ice { Pack }
+import ./ice { Ice, Pack }
 import ./pod { Orca, Pod }
 
 pub fn square(name: Str) -> Square { parse_square(name) else panic("not a square: {name}") }
@@ -37,4 +38,20 @@ pub fn floe_count(pack: Pack) -> Int {
 
 pub fn pod_at(x: Str, y: Str, z: Str) -> Pod {
   [Orca { at: square(x) }, Orca { at: square(y) }, Orca { at: square(z) }]
+}
+
+pub fn pick<T: Copy>(edit rng: Rng, items: [T]) -> T { rng.choice(items) else panic("no choice") }
+
+// Random ice under the seal and around it, from a few scraps to a nearly solid sheet.
+pub fn ragged_ice(edit rng: Rng, seal_at: Square) -> Pack {
+  var pack = Pack.new()
+  thickness = pick(edit rng, [0.0, 0.1, 0.3, 0.8])
+  for at in seal_at.squares_within(12) {
+    is_ice = at == seal_at or rng.chance(if at.distance(seal_at) <= 2 { 0.7 } else { thickness })
+    if is_ice and at.is_at_sea() {
+      pack.freeze(at, pick(edit rng, [Ice.flat, :flat, :flat, :weak, :weak, :ridge]))
+    }
+  }
+
+  pack
 }

@@ -1,11 +1,12 @@
 // Lets tests draw close fights, and find out by playing them whether one wave can sink the seal.
 // It uses only the rules, and nothing of how the computer looks ahead.
-import random { Rng }
+import random
 import ./game { Game }
 import ./geometry { Direction, Square }
-import ./ice { Ice, Pack }
+import ./ice { Pack }
 import ./pod { Orca, Order, Orders, full_breath, pod_size, swim_range }
 import ./seal
+import ./sketch { pick, ragged_ice }
 import ./waves { Finish }
 
 // Three swims stand for all swims and long runs. An orca that finishes no run matters only for the
@@ -53,8 +54,6 @@ pub fn after_each_step(game: Game) -> List<Game> {
   })
 }
 
-fn pick<T: Copy>(edit rng: Rng, items: [T]) -> T { rng.choice(items) else panic("no choice") }
-
 // The seal is to move. The orcas huddle within a run and a wave of it, with ragged ice round both.
 pub fn draw(seed: u64) -> Game {
   var rng = random.new(seed)
@@ -64,15 +63,7 @@ pub fn draw(seed: u64) -> Game {
   places_by_distance = huddle.squares_within(9).sorted_by(at => at.distance(huddle))
   var places = copy places_by_distance.filter(at => at.is_at_sea()).first_items(9)
 
-  var pack = Pack.new()
-  thickness = pick(edit rng, [0.0, 0.1, 0.3, 0.8])
-  for at in seal_at.squares_within(12) {
-    is_ice = at == seal_at or rng.chance(if at.distance(seal_at) <= 2 { 0.7 } else { thickness })
-    if is_ice and at.is_at_sea() {
-      pack.freeze(at, pick(edit rng, [Ice.flat, :flat, :flat, :weak, :weak, :ridge]))
-    }
-  }
-
+  pack = ragged_ice(edit rng, seal_at)
   rng.shuffle(edit places)
   var orcas = [Orca { at: places[0] }, Orca { at: places[1] }, Orca { at: places[2] }]
   for edit orca in orcas {

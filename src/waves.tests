@@ -1,4 +1,6 @@
-import ./sketch { pack_of, square }
+import random
+import ./plain_waves { Damage, Sea, Swell }
+import ./sketch { pack_of, pick, ragged_ice, square }
 
 fn finish(name: Str, direction: Direction = :east, lift: Int = 1) -> Finish {
   Finish { at: square(name), direction, lift }
@@ -91,4 +93,32 @@ test "a wave of three flattens the first ridge in each lane, and a smaller one d
   impact = wave_from("abc").strike(edit pack, square("a3"))
   expect impact.washed == 0 and impact.flattened_ridges == 2
   expect pack.squares == pack_of([".##^#####", ".########", ".########"]).squares
+}
+
+// One to three runs abreast, each short or long, often near a cliff or the shore.
+fn draw_line(edit rng: random.Rng) -> List<Finish> {
+  direction = pick(edit rng, Direction.all)
+  column = pick(edit rng, [0, 15, 31]) + rng.below(7)
+  first = Square { column, row: rng.below(11) }
+  List.filled_by(rng.between(1, 3), lane => {
+    Finish { at: first.step(direction.across(), lane), direction, lift: rng.between(1, 2) }
+  })
+}
+
+test "a wave does to the ice and the seal what the plain model's does" (seed: u64) {
+  var rng = random.new(seed)
+  for _ in 0..20 {
+    line = draw_line(edit rng)
+    Finish { at, direction, .. } = line[0]
+    seal = at.step(direction, rng.between(0, 5)).step(direction.across(), rng.between(-2, 4))
+    if not seal.is_at_sea() { continue }
+
+    var pack = ragged_ice(edit rng, seal)
+    var model = Sea { ice: pack.squares, seal }
+    swell = Swell { direction, orcas: line.map(run => run.at), height: line.sum(run => run.lift) }
+    impact = combine(line)[0].strike(edit pack, seal)
+    Impact { washed, cracked_lines, flattened_ridges, pushed_floes, .. } = impact
+    expect Damage { washed, cracked_lines, flattened_ridges, pushed_floes } == model.strike(swell)
+    expect Sea { ice: pack.squares, seal: impact.seal } == model
+  }
 }
