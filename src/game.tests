@@ -1,4 +1,10 @@
-import ./sketch { pack_of, pod_at, square }
+import random { Rng }
+import ./geometry { Direction }
+import ./plain_turns { Chase }
+import ./plain_waves { Damage, Swell }
+import ./pod { Order }
+import ./sketch { pack_of, pick, pod_at, square }
+import ./skirmish
 
 pub fn seal_to_move(take pack: Pack, orcas: Pod, seal_at: Square, round: Int = 1) -> Game {
   require 1 <= round <= 50
@@ -69,4 +75,61 @@ test "from round 31, the thaw takes two columns a round, and a seal that lingers
   }
 
   expect game.ending() == :splash and game.round == 32
+}
+
+// Mostly runs that end level with `goal`, so that waves often combine. Some of them are illegal.
+fn draw_order(edit rng: Rng, orca: pod.Orca, heading: Direction, goal: Square) -> Order {
+  if orca.charge is not none and rng.chance(0.7) { return :carry_on }
+  match rng.below(12) {
+    0..=1 => :breathe
+    2 => :swim(pick(edit rng, orca.at.squares_within(6)))
+    3 => :carry_on
+    4..=6 => :run(pick(edit rng, Direction.all), rng.between(1, 7))
+    else => :run(heading, goal.along(heading) - orca.at.along(heading))
+  }
+}
+
+fn draw_orders(edit rng: Rng, game: Game) -> Orders {
+  leader = pick(edit rng, game.pod).at
+  heading = Direction.all.max_by(way => game.seal.along(way) - leader.along(way))
+    else panic("there are four directions")
+
+  goal = leader.step(heading, rng.between(2, 3))
+  var orders = pod.all_breathe
+  for index, orca in game.pod { orders[index] = draw_order(edit rng, orca, heading, goal) }
+  orders
+}
+
+fn in_plain_terms(impact: Impact) -> (Swell, Damage) {
+  Impact { wave, washed, cracked_lines, flattened_ridges, pushed_floes, .. } = impact
+  orcas = wave.finishes.map(finish => finish.at)
+  swell = Swell { direction: wave.direction(), orcas, height: wave.height() }
+  (swell, Damage { washed, cracked_lines, flattened_ridges, pushed_floes })
+}
+
+test "each turn of a fight is played or refused as in the plain model" (seed: u64) {
+  var rng = random.new(seed), game = skirmish.draw(seed)
+  var model = Chase.of(game)
+  for _ in 0..300 {
+    if game.ending() is not none { break }
+    if game.to_move == :orcas {
+      orders = draw_orders(edit rng, game)
+      if model.move_orcas(orders) is some(struck) {
+        expect game.move_orcas(orders).map(in_plain_terms) == struck
+      } else {
+        expect game.move_orcas(orders) fails
+      }
+    } else {
+      to = pick(edit rng, game.seal.squares_within(3))
+      move: seal.Move = if rng.chance(0.1) { :drift } else { :go(to) }
+      if model.after(move) is some(next) {
+        game.move_seal(move)
+        model = next
+      } else {
+        expect game.move_seal(move) fails
+      }
+    }
+
+    expect Chase.of(game) == model and game.ending() == model.ending()
+  }
 }

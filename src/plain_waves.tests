@@ -162,3 +162,9 @@ pub fn Sea.strike(edit self, swell: Swell) -> Damage {
   pushed_floes = if @ice.has(@seal) { @push_floes(swell.direction, crests) } else { 0 }
   Damage { washed, cracked_lines, flattened_ridges, pushed_floes }
 }
+
+// Returns false if the seal's floe is jammed.
+pub fn Sea.drift(edit self) -> Bool {
+  var floes = @floes([@seal])
+  @shove(edit floes, 0, :east)
+}
