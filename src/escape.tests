@@ -1,4 +1,5 @@
 import ./layout
+import ./plain_turns { Chase }
 import ./sketch { pack_of, pod_at, square }
 import ./pod
 import ./skirmish
@@ -32,8 +33,7 @@ test "a seal that's left alone reaches the shore" {
 }
 
 fn is_safe(game: Game, move: Move) -> Bool {
-  var after = copy game
-  after.move_seal(move) catch seal.Refusal(_) { return false }
+  after = Chase.of(game).after(move) else return false
   after.ending() != :splash and not skirmish.one_wave_sinks(after)
 }
 

@@ -47,9 +47,10 @@ test "two computer players make only legal moves, and never add ice" {
 }
 
 test "when one wave can sink the seal, the orcas sink it" (seed: u64) {
-  var games = skirmish.after_each_step(skirmish.draw(seed))
-  for edit game in games {
-    if not skirmish.one_wave_sinks(game) { continue }
+  start = skirmish.draw(seed)
+  for to in skirmish.deadly_squares(start) {
+    var game = copy start
+    game.move_seal(:go(to))
     _ = game.move_orcas(plan(game))
     expect game.ending() == :splash
   }

@@ -1,4 +1,5 @@
 import ./layout
+import ./plain_turns { Chase }
 import ./sketch { pack_of, pod_at, square }
 import ./hunt
 import ./escape
@@ -27,19 +28,25 @@ test "the squares that count as traps are those where a search of the runs finds
     _ = position.move_orcas(hunt.plan(position))
     if position.ending() is not none { break }
 
-    known = traps(position)
-    for to in seal.destinations(position.pack, position.seal) {
-      expect known.has(to) == skirmish.one_wave_sinks(Game.new(position.pack, position.pod, to))
-    }
-
+    expect traps(position) == skirmish.deadly_squares(position)
     position.move_seal(escape.plan(position))
   }
 }
 
 test "the traps are just the squares in reach where one wave could sink the seal" (seed: u64) {
   position = skirmish.draw(seed)
-  sunk = skirmish.after_each_step(position).filter(after => skirmish.one_wave_sinks(after))
-  expect traps(position) == sunk.map(after => after.seal)
+  expect traps(position) == skirmish.deadly_squares(position)
+}
+
+test "the strikes are just the single waves that the search finds, harmless or not" (seed: u64) {
+  position = skirmish.draw(seed)
+  raised = strikes(position.pod, position.pack).map(strike => {
+    var model = Chase.of(position)
+    some([(swell, _)]) = model.move_orcas(strike.orders) else panic("not one legal wave")
+    copy swell
+  })
+
+  expect Set.of(raised) == skirmish.single_waves(Chase.of(position))
 }
 
 // X can only finish its long run, where Y lies. Y can only swim to where Z lies.

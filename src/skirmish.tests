@@ -1,57 +1,57 @@
 // Lets tests draw close fights, and find out by playing them whether one wave can sink the seal.
-// It uses only the rules, and nothing of how the computer looks ahead.
+// The search plays on the plain model, and uses neither the game's rules nor its looking ahead.
 import random
 import ./game { Game }
 import ./geometry { Direction, Square }
-import ./ice { Pack }
-import ./pod { Orca, Order, Orders, full_breath, pod_size, swim_range }
-import ./seal
+import ./plain_turns { Chase, Deed, swells_of }
+import ./plain_waves { Swell }
+import ./pod { Orca, Order, full_breath }
 import ./sketch { pick, ragged_ice }
-import ./waves { Finish }
 
-// Three swims stand for all swims and long runs. An orca that finishes no run matters only for the
-// square that it takes, and the others can't take more than two.
-fn choices(orca: Orca, pack: Pack) -> List<Order> {
-  var orders: List<Order> = [:breathe, :carry_on]
-  for direction in Direction.all { orders.extend([:run(direction, 2), :run(direction, 3)]) }
+// Three swims stand for all swims. A swimmer matters only for the square that it takes, and the
+// others can't take more than two.
+fn choices(chase: Chase, orca: Orca) -> List<Deed> {
+  var orders: List<Order> = [:breathe, :carry_on], swims = List<Deed>()
+  for direction in Direction.all {
+    for length in 2..=6 { orders.push(:run(direction, length)) }
+  }
 
-  places = orca.at.squares_within(swim_range).filter(to => pack.is_open_water(to))
-  orders.append(places.first_items(pod_size).map(to => Order.swim(to)))
-  orders.filter(order => orca.obstacle(order, pack) is none)
+  for column in orca.at.column - 5..=orca.at.column + 5 {
+    for row in orca.at.row - 5..=orca.at.row + 5 {
+      if chase.deed(orca, :swim(Square { column, row })) is some(swim) { swims.push(swim) }
+    }
+  }
+
+  orders.filter_map(order => chase.deed(orca, order)) + swims.first_items(3)
 }
 
-// Legal orders for each wave that can be the only one in the orcas' turn.
-fn single_waves(game: Game) -> List<Orders> {
-  [xs, ys, zs] = game.pod.map(orca => choices(orca, game.pack)) else panic("a pod has three orcas")
-  var found = Map<List<Finish>, Orders>()
+// Each wave that can be the only one in the orcas' turn.
+pub fn single_waves(chase: Chase) -> Set<Swell> {
+  [xs, ys, zs] = chase.pod.map(orca => choices(chase, orca)) else panic("a pod has three orcas")
+  var found = Set<Swell>()
   for x in xs {
     for y in ys {
       for z in zs {
-        var orcas = game.pod
-        finishes = pod.obey(edit orcas, [x, y, z], game.pack) catch pod.Refusal(_) { continue }
-        if waves.combine(finishes).size == 1 { found[finishes] = [x, y, z] }
+        if swells_of([x, y, z]) is some([swell]) { found.add(swell) }
       }
     }
   }
 
-  found.values()
+  found
 }
 
-pub fn one_wave_sinks(game: Game) -> Bool {
-  game.ending() is none and single_waves(game).any(orders => {
-    var trial = copy game
-    _ = trial.move_orcas(orders) catch _ { panic("the orders were legal") }
+pub fn one_wave_sinks(chase: Chase) -> Bool {
+  chase.ending() is none and single_waves(chase).any(swell => {
+    var trial = copy chase
+    _ = trial.sea.strike(swell)
     trial.ending() == :splash
   })
 }
 
-// The game after each step, leap or stay that the seal could make.
-pub fn after_each_step(game: Game) -> List<Game> {
-  seal.destinations(game.pack, game.seal).map(to => {
-    var after = copy game
-    after.move_seal(:go(to)) catch _ { panic("the seal can go there") }
-    after
-  })
+// The squares to which the seal could go, and then be sunk by one wave.
+pub fn deadly_squares(game: Game) -> List<Square> {
+  chase = Chase.of(game)
+  chase.reach().filter(to => chase.after(:go(to)) is some(after) and one_wave_sinks(after))
 }
 
 // The seal is to move. The orcas huddle within a run and a wave of it, with ragged ice round both.
