@@ -38,6 +38,7 @@ pub fn Game.move_orcas(edit self, orders: Orders) -> List<Impact> {
   require @ending() is none and @to_move == :orcas
   claim if fails { identical(self, old self) }
   claim if succeeds { pod.is_within_breath(old @pod, orders) }
+  claim if succeeds { pod.all_pay_their_way(old @pod, orders, @pod) }
   claim @pack.squares.size <= (old @pack).squares.size
 
   finishes = pod.obey(edit @pod, orders, @pack)
@@ -57,6 +58,7 @@ pub fn Game.move_seal(edit self, move: seal.Move) {
   require @ending() is none and @to_move == :seal
   claim if fails { identical(self, old self) }
   claim if succeeds and @ending() is none { @round == old @round + 1 }
+  claim @pod == old @pod
 
   // Until the thaw, the seal's own move never puts it in the water.
   claim if old @round <= 30 { @ending() != :splash }

@@ -27,6 +27,21 @@ pub fn Square.neighbors(self) -> [Square; 4] {
   [@step(:north), @step(:east), @step(:south), @step(:west)]
 }
 
+// The claims' own words for `step` and `distance`, so that a slip in those can't be in them too.
+pub spec fn lies_ahead(to: Square, from: Square, direction: Direction, count: Int) -> Bool {
+  match direction {
+    :north => to.column == from.column and to.row == from.row - count
+    :east => to.row == from.row and to.column == from.column + count
+    :south => to.column == from.column and to.row == from.row + count
+    :west => to.row == from.row and to.column == from.column - count
+  }
+}
+
+pub spec fn steps_between(one: Square, other: Square) -> Int {
+  max(one.column - other.column, other.column - one.column)
+    + max(one.row - other.row, other.row - one.row)
+}
+
 // Counts steps north, east, south and west. Nothing moves diagonally.
 pub fn Square.distance(self, other: Square) -> Int {
   (@column - other.column).abs() + (@row - other.row).abs()

@@ -1,5 +1,5 @@
 // The three orcas, and the orders that they take.
-import ./geometry { Direction, Square }
+import ./geometry { Direction, Square, lies_ahead, steps_between }
 import ./ice { Pack }
 import ./waves { Finish }
 
@@ -14,8 +14,10 @@ pub type Breath = Int where 0 <= it <= full_breath
 
 // What's left of a long run after its first turn.
 pub data Charge { direction: Direction, squares_left: Int }
+  where 1 <= squares_left <= full_breath - run_speed
 
 pub data Orca { at: Square, breath: Breath = full_breath, charge: Charge? = none }
+  where at.is_at_sea()
 
 pub type Pod = [Orca; pod_size]
 
@@ -123,6 +125,43 @@ pub fn Orca.finish(self, order: Order) -> Finish? {
   }
 }
 
+// Breath that's spent on a run is either run at once or kept as a charge. A charge comes from
+// nothing else, and lasts for one turn.
+spec fn pays_its_way(before: Orca, order: Order, after: Orca) -> Bool {
+  paid = before.breath - after.breath
+  match order {
+    :breathe => after.at == before.at and after.charge is none
+    :swim(_) => steps_between(before.at, after.at) <= 5 and paid == 0 and after.charge is none
+    :run(direction, length) => {
+      kept = after.charge?.squares_left else 0
+      paid == length
+        and kept == max(paid - 3, 0)
+        and lies_ahead(after.at, before.at, direction, paid - kept)
+        and (kept == 0 or after.charge?.direction == direction)
+    }
+    :carry_on => {
+      before.charge is some(charge)
+        and lies_ahead(after.at, before.at, charge.direction, charge.squares_left)
+        and paid == 0
+        and after.charge is none
+    }
+  }
+}
+
+pub spec fn all_pay_their_way(before: Pod, orders: Orders, after: Pod) -> Bool {
+  every i in 0..pod_size { pays_its_way(before[i], orders[i], after[i]) }
+}
+
+// Over both turns of a long run, an orca covers just the squares that it paid for, and it can't
+// carry on for a third.
+pub proof fn long_run_is_paid_for(start: Orca, order: Order, halfway: Orca, end: Orca) {
+  require pays_its_way(start, order, halfway), pays_its_way(halfway, :carry_on, end)
+  claim order is :run(direction, length) and lies_ahead(end.at, start.at, direction, length)
+  claim steps_between(start.at, halfway.at) + steps_between(halfway.at, end.at)
+    == start.breath - end.breath
+  claim every later: Orca { not pays_its_way(end, :carry_on, later) }
+}
+
 fn Orca.obey(edit self, order: Order, pack: Pack) {
   @at = @destination(order)
   @charge = none
@@ -155,6 +194,8 @@ pub fn obey(edit pod: Pod, orders: Orders, pack: Pack) -> List<Finish> {
       if orders[i] is :run(_, length) { pod[i].breath == (old pod)[i].breath - length }
     }
   }
+
+  claim if succeeds { all_pay_their_way(old pod, orders, pod) }
 
   // Only an orca that ends a run in this turn makes a wave, from where and how it ended.
   claim if succeeds {
