@@ -21,8 +21,11 @@ pub type Game {
 }
   // No chase outlasts round 50.
   claim 1 <= @round <= 50
+  claim pod.are_apart(@pod)
 
 pub fn Game.new(take pack: Pack, orcas: Pod, seal_at: Square) -> Game {
+  proved require pod.are_apart(orcas)
+
   Game { pack, pod: orcas, seal: seal_at }
 }
 
@@ -36,6 +39,7 @@ pub fn Game.thaw_line(self) -> Int { max(@round - thaw_round + 1, 0) * thaw_spee
 // Returns what each wave did, in order.
 pub fn Game.move_orcas(edit self, orders: Orders) -> List<Impact> {
   require @ending() is none and @to_move == :orcas
+  claim succeeds == pod.are_legal(old @pod, orders, old @pack)
   claim if fails { identical(self, old self) }
   claim if succeeds { pod.is_within_breath(old @pod, orders) }
   claim if succeeds { pod.all_pay_their_way(old @pod, orders, @pod) }

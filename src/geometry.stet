@@ -37,6 +37,15 @@ pub spec fn lies_ahead(to: Square, from: Square, direction: Direction, count: In
   }
 }
 
+// This is none unless that square is at sea.
+pub spec fn square_ahead(from: Square, direction: Direction, count: Int) -> Square? {
+  claim if result is some(to) { lies_ahead(to, from, direction, count) }
+
+  column = from.column + direction.east_by * count
+  row = from.row + direction.south_by * count
+  if 0 <= column < sea_columns and 0 <= row < sea_rows { Square { column, row } } else { none }
+}
+
 pub spec fn steps_between(one: Square, other: Square) -> Int {
   max(one.column - other.column, other.column - one.column)
     + max(one.row - other.row, other.row - one.row)

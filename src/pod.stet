@@ -1,5 +1,5 @@
 // The three orcas, and the orders that they take.
-import ./geometry { Direction, Square, lies_ahead, steps_between }
+import ./geometry { Direction, Square, lies_ahead, square_ahead, steps_between }
 import ./ice { Pack }
 import ./waves { Finish }
 
@@ -39,8 +39,43 @@ pub type Obstacle =
 
 pub data Refusal { orca: Int, obstacle: Obstacle }
 
+spec fn has_room(pack: Pack, from: Square, direction: Direction, length: Int) -> Bool {
+  every count in 1..=length {
+    square_ahead(from, direction, count) is some(square) and not pack.has_ice(square)
+  }
+}
+
+// Where an order takes the orca in this turn, or none if the rules don't let it do that.
+pub spec fn end_of(orca: Orca, order: Order, pack: Pack) -> Square? {
+  match order {
+    :breathe => orca.at
+    :swim(to) => if steps_between(orca.at, to) <= 5 and pack.is_open_water(to) { to } else { none }
+    :run(direction, length) => {
+      if not (2 <= length <= orca.breath and has_room(pack, orca.at, direction, length)) {
+        return none
+      }
+
+      square_ahead(orca.at, direction, min(length, 3))
+    }
+    :carry_on => {
+      Charge { direction, squares_left } = try orca.charge
+      if not has_room(pack, orca.at, direction, squares_left) { return none }
+      square_ahead(orca.at, direction, squares_left)
+    }
+  }
+}
+
+pub spec fn are_legal(pod: Pod, orders: Orders, pack: Pack) -> Bool {
+  every i in 0..pod_size {
+    end_of(pod[i], orders[i], pack) is some(end)
+      and every other in 0..i { end_of(pod[other], orders[other], pack) != end }
+  }
+}
+
 // Returns the first square of a run that isn't open water.
 pub fn first_blocked(pack: Pack, from: Square, direction: Direction, length: Int) -> Square? {
+  claim (result is none) == has_room(pack, from, direction, length)
+
   for ahead in 1..=length {
     square = from.step(direction, ahead)
     if not pack.is_open_water(square) { return square }
@@ -50,6 +85,8 @@ pub fn first_blocked(pack: Pack, from: Square, direction: Direction, length: Int
 }
 
 pub fn Orca.obstacle(self, order: Order, pack: Pack) -> Obstacle? {
+  claim (result is none) == (end_of(self, order, pack) is not none)
+
   match order {
     :breathe => none
     :swim(to) => {
@@ -94,6 +131,7 @@ pub spec fn is_within_breath(pod: Pod, orders: Orders) -> Bool {
 
 // The orcas all move at once and can dive past each other, but can't stop on the same square.
 pub fn refusal(pod: Pod, orders: Orders, pack: Pack) -> Refusal? {
+  claim (result is none) == are_legal(pod, orders, pack)
   claim if result is none { is_within_breath(pod, orders) }
 
   for index, orca in pod {
@@ -185,6 +223,10 @@ spec fn ends_run(orca: Orca, order: Order, heading: Direction) -> Bool {
   }
 }
 
+pub spec fn are_apart(pod: Pod) -> Bool {
+  pod[0].at != pod[1].at and pod[0].at != pod[2].at and pod[1].at != pod[2].at
+}
+
 // Carries out one turn's orders, and returns the runs that finish in it.
 pub fn obey(edit pod: Pod, orders: Orders, pack: Pack) -> List<Finish> {
   claim fails == (refusal(old pod, orders, pack) is not none)
@@ -195,7 +237,8 @@ pub fn obey(edit pod: Pod, orders: Orders, pack: Pack) -> List<Finish> {
     }
   }
 
-  claim if succeeds { all_pay_their_way(old pod, orders, pod) }
+  claim fails == not are_legal(old pod, orders, pack)
+  claim if succeeds { all_pay_their_way(old pod, orders, pod) and are_apart(pod) }
 
   // Only an orca that ends a run in this turn makes a wave, from where and how it ended.
   claim if succeeds {
