@@ -45,9 +45,31 @@ pub fn Game.move_orcas(edit self, orders: Orders) -> List<Impact> {
   claim if succeeds { pod.all_pay_their_way(old @pod, orders, @pod) }
   claim @pack.squares.size <= (old @pack).squares.size
 
+  // The waves that strike are those that these orders raise. The end of the chase stops the rest.
+  claim if succeeds { waves.Wave.strike.calls.size == result.size }
+  claim if succeeds {
+    result.map(impact => impact.wave).is_prefix_of(waves.combine(pod.runs_ended(old @pod, orders)))
+  }
+
+  claim if succeeds and @ending() is none {
+    waves.are_raised_by(result.map(impact => impact.wave), pod.runs_ended(old @pod, orders))
+  }
+
+  claim if succeeds {
+    every impact in result {
+      impact.wave.height() == pod.height_ordered(old @pod, orders, impact.wave.finishes)
+    }
+  }
+
   finishes = pod.obey(edit @pod, orders, @pack)
   var impacts = List<Impact>()
   for wave in waves.combine(finishes) {
+    invariant every done in impacts {
+      done.wave.height() == pod.height_ordered(old @pod, orders, done.wave.finishes)
+    }
+
+    proof waves.lanes_in_order(wave)
+    proof pod.lifts_add_up(old @pod, orders, wave.finishes)
     impact = wave.strike(edit @pack, @seal)
     @seal = impact.seal
     impacts.push(impact)

@@ -152,6 +152,54 @@ pub fn refusal(pod: Pod, orders: Orders, pack: Pack) -> Refusal? {
   none
 }
 
+// A short run ends at once and lifts a wave by 1. A long one ends a turn later, and lifts it by 2.
+pub spec fn run_ended(orca: Orca, order: Order) -> Finish? {
+  match order {
+    :run(direction, length) if 2 <= length <= 3 => {
+      Finish { at: try square_ahead(orca.at, direction, length), direction, lift: 1 }
+    }
+    :carry_on => {
+      Charge { direction, squares_left } = try orca.charge
+      Finish { at: try square_ahead(orca.at, direction, squares_left), direction, lift: 2 }
+    }
+    :breathe | :swim(_) | :run(_, _) => none
+  }
+}
+
+pub spec fn runs_ended(pod: Pod, orders: Orders) -> [Finish] {
+  claim every finish: Finish {
+    result.has(finish) == any i in 0..pod_size { run_ended(pod[i], orders[i]) == finish }
+  }
+
+  listed(run_ended(pod[0], orders[0]))
+    + listed(run_ended(pod[1], orders[1]))
+    + listed(run_ended(pod[2], orders[2]))
+}
+
+// What an orca's order adds to this wave.
+pub spec fn lift_given(orca: Orca, order: Order, runs: [Finish]) -> Int {
+  if not (run_ended(orca, order) is some(run) and runs.has(run)) { return 0 }
+  if order == :carry_on { 2 } else { 1 }
+}
+
+pub spec fn height_ordered(pod: Pod, orders: Orders, runs: [Finish]) -> Int {
+  lift_given(pod[0], orders[0], runs)
+    + lift_given(pod[1], orders[1], runs)
+    + lift_given(pod[2], orders[2], runs)
+}
+
+pub proof fn lifts_add_up(pod: Pod, orders: Orders, runs: [Finish]) {
+  require waves.end_apart(runs), waves.end_apart(runs_ended(pod, orders))
+  require every run in runs { runs_ended(pod, orders).has(run) }
+  claim runs.sum(run => run.lift) == height_ordered(pod, orders, runs)
+
+  if runs.size > 0 { lifts_add_up(pod, orders, runs[..runs.size - 1]) }
+}
+
+spec fn listed(run: Finish?) -> [Finish] {
+  if run is some(finish) { [finish] } else { [] }
+}
+
 // Returns the end of the orca's run, if the order has it finish one this turn.
 pub fn Orca.finish(self, order: Order) -> Finish? {
   match order {
@@ -247,6 +295,10 @@ pub fn obey(edit pod: Pod, orders: Orders, pack: Pack) -> List<Finish> {
         finish.at == pod[i].at and ends_run((old pod)[i], orders[i], finish.direction)
       }
     }
+  }
+
+  claim if succeeds {
+    result == runs_ended(old pod, orders) and waves.end_apart(result)
   }
 
   if refusal(pod, orders, pack) is some(reason) { fail reason }

@@ -10,7 +10,7 @@ pub const seal_grip = 1           // The height that the seal can hold on agains
 pub const squares_per_height = 6  // Each full 6 squares of a floe resist 1 of a wave's height.
 
 // The end of one orca's run. `lift` is the height that it adds to a wave.
-pub data Finish { at: Square, direction: Direction, lift: Int }
+pub data Finish { at: Square, direction: Direction, lift: Int } where 1 <= lift <= 2
 
 // The runs that raised a wave, in the order of their lanes.
 pub type Wave { pub readonly finishes: List<Finish> } where finishes.size > 0
@@ -32,19 +32,70 @@ pub fn are_abreast(left: Finish, right: Finish) -> Bool {
   left.direction == right.direction and right.at == left.at.step(left.direction.across())
 }
 
+// Each run is in exactly one of the waves, and two that ended side by side are in the same one.
+pub spec fn are_raised_by(waves: [Wave], runs: [Finish]) -> Bool {
+  is_permutation(waves.flat_map(wave => wave.finishes), runs) and every left in runs {
+    every right in runs {
+      if left.direction == right.direction and are_side_by_side(left.at, right.at, left.direction) {
+        any wave in waves { wave.finishes.has(left) and wave.finishes.has(right) }
+      }
+    }
+  }
+}
+
+pub spec fn end_apart(runs: [Finish]) -> Bool {
+  every j in 0..runs.size {
+    every i in 0..j { runs[i].at != runs[j].at }
+  }
+}
+
+spec fn place(run: Finish) -> (Int, Int, Int) {
+  Square { column, row } = run.at
+  match run.direction {
+    :north => (0, -row, column)
+    :east => (1, column, row)
+    :south => (2, row, column)
+    :west => (3, -column, row)
+  }
+}
+
 // Takes the runs that ended in one turn, and joins those that ended side by side.
 pub fn combine(finishes: [Finish]) -> List<Wave> {
   // Each run goes into exactly one wave.
   claim is_permutation(result.flat_map(wave => wave.finishes), finishes)
+  claim if end_apart(finishes) { are_raised_by(result, finishes) }
 
   in_order = finishes.sorted_by(finish => {
     direction = finish.direction
     (Int(direction), finish.at.along(direction), finish.at.along(direction.across()))
   })
 
+  prove every j in 0..in_order.size {
+    every i in 0..j { place(in_order[i]) <= place(in_order[j]) }
+  }
+
+  prove if end_apart(finishes) { end_apart(in_order) }
+  prove every i, left in in_order {
+    every j, right in in_order {
+      if end_apart(in_order)
+          and left.direction == right.direction
+          and are_side_by_side(left.at, right.at, left.direction) {
+        j == i + 1
+      }
+    }
+  }
+
   var waves = List<Wave>()
   for index, finish in in_order {
     invariant waves.flat_map(wave => wave.finishes) == in_order[..index]
+    invariant every i in 1..index {
+      if in_order[i - 1].direction == in_order[i].direction
+          and are_side_by_side(in_order[i - 1].at, in_order[i].at, in_order[i].direction) {
+        any wave in waves {
+          wave.finishes.has(in_order[i - 1]) and wave.finishes.has(in_order[i])
+        }
+      }
+    }
 
     if edit waves.last() is some(wave)
         and are_abreast(wave.finishes[wave.finishes.size - 1], finish) {
@@ -55,6 +106,14 @@ pub fn combine(finishes: [Finish]) -> List<Wave> {
   }
 
   waves
+}
+
+pub proof fn lanes_in_order(wave: Wave) {
+  claim every lane, run in wave.finishes {
+    geometry.lies_ahead(run.at, wave.finishes[0].at, wave.direction().across(), lane)
+  }
+
+  claim end_apart(wave.finishes)
 }
 
 pub fn Wave.direction(self) -> Direction { @finishes[0].direction }
@@ -135,7 +194,9 @@ pub data Impact {
 
 // The wave washes the seal along, then breaks weak lines and ridges, and then pushes the pieces.
 pub fn Wave.strike(self, edit pack: Pack, seal: Square) -> Impact {
+  proved require pack.has_ice(seal)  // No wave strikes once the chase has ended.
   claim pack.squares.size <= (old pack).squares.size
+  claim result.wave == self
 
   landing = @slide(pack, seal)
   var impact = Impact { wave: self, washed: seal.distance(landing), seal: landing }
