@@ -44,6 +44,12 @@ pub fn Game.move_orcas(edit self, orders: Orders) -> List<Impact> {
   claim if succeeds { pod.is_within_breath(old @pod, orders) }
   claim if succeeds { pod.all_pay_their_way(old @pod, orders, @pod) }
   claim @pack.squares.size <= (old @pack).squares.size
+  claim ice.loses_only_weak_ice(old @pack, @pack)
+  claim if succeeds and result.all(impact => impact.cracked_lines == 0) {
+    @pack.squares.size == (old @pack).squares.size
+  }
+
+  claim if succeeds and result.is_empty() { identical(@pack, old @pack) and @seal == old @seal }
 
   // The waves that strike are those that these orders raise. The end of the chase stops the rest.
   claim if succeeds { waves.Wave.strike.calls.size == result.size }
@@ -89,6 +95,9 @@ pub fn Game.move_seal(edit self, move: seal.Move) {
   // Until the thaw, the seal's own move never puts it in the water.
   claim if old @round <= 30 { @ending() != :splash }
   claim @pack.squares.size <= (old @pack).squares.size
+  claim if old @round <= 30 {
+    every kind: ice.Ice { @pack.amount(kind) == (old @pack).amount(kind) }
+  }
 
   match move {
     :go(to) => {

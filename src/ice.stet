@@ -1,6 +1,6 @@
 // The pack ice. A floe is a group of ice squares that are joined by their sides, so cracking
 // makes fragments just by taking squares away.
-import ./geometry { Direction, Square }
+import ./geometry { Direction, Square, steps_between }
 
 pub type Ice = flat | weak | ridge
 
@@ -22,6 +22,15 @@ pub fn Pack.has_ice(self, square: Square) -> Bool { @squares.has(square) }
 
 pub fn Pack.is_open_water(self, square: Square) -> Bool {
   square.is_at_sea() and not @has_ice(square)
+}
+
+pub spec fn Pack.amount(self, kind: Ice) -> Int { @squares.count((_, ice) => ice == kind) }
+
+// Wherever the ice has gone, none is new and only weak ice is missing. A ridge may now be flat.
+pub spec fn loses_only_weak_ice(before: Pack, after: Pack) -> Bool {
+  after.amount(:flat) + after.amount(:ridge) == before.amount(:flat) + before.amount(:ridge)
+    and after.amount(:ridge) <= before.amount(:ridge)
+    and after.amount(:weak) <= before.amount(:weak)
 }
 
 // Returns the squares that `links` leads to from `start`, in any number of steps, and `start` too.
@@ -83,6 +92,7 @@ pub fn Pack.crack(edit self, start: Square) -> Set<Square> {
   claim is_cracked_from(self, old self)
   claim @squares.size <= (old @squares).size
   claim not @has_ice(start)
+  claim loses_only_weak_ice(old self, self)
 
   line = @weak_line(start)
   @squares.retain((square, _) => not line.has(square))
@@ -91,6 +101,7 @@ pub fn Pack.crack(edit self, start: Square) -> Set<Square> {
 
 pub fn Pack.flatten(edit self, square: Square) {
   require @at(square) == :ridge
+  claim loses_only_weak_ice(old self, self)
 
   @squares[square] = :flat
 }
@@ -99,9 +110,18 @@ pub fn Pack.melt_west_of(edit self, column: Int) {
   @squares.retain((square, _) => square.column >= column)
 }
 
+spec fn is_in_way(other: Square, square: Square, direction: Direction) -> Bool {
+  steps_between(square, other) == 1
+    or (geometry.square_ahead(square, direction, 1) is some(next)
+      and steps_between(next, other) == 1)
+}
+
 // The ice that touches `square` now, or would if that moved one step.
 fn Pack.ice_touching(self, square: Square, direction: Direction) -> List<Square> {
   claim if @has_ice(square.step(direction)) { result.has(square.step(direction)) }
+  claim every other, _ in @squares {
+    if is_in_way(other, square, direction) { result.has(other) }
+  }
 
   var around = List<Square>()
   around.extend(square.neighbors())
@@ -117,6 +137,12 @@ fn Pack.raft(self, start: Square, direction: Direction) -> Set<Square> {
   claim result.has(start)
   claim every square in result {
     if @has_ice(square.step(direction)) { result.has(square.step(direction)) }
+  }
+
+  claim every square in result {
+    every other, _ in @squares {
+      if is_in_way(other, square, direction) { result.has(other) }
+    }
   }
 
   raft = spread(start, square => @ice_touching(square, direction))
@@ -155,6 +181,15 @@ pub fn Pack.push(edit self, start: Square, direction: Direction) -> Set<Square> 
 
   claim every square, ice in old @squares { @at(carried(square, result, direction)) == ice }
   claim @squares.size == (old @squares).size
+  claim every kind: Ice { @amount(kind) == (old self).amount(kind) }
+
+  // Ice is joined after a push just where it was before, so floes neither split nor meet.
+  claim every one, _ in old @squares {
+    every other, _ in old @squares {
+      (steps_between(one, other) == 1)
+        == (steps_between(carried(one, result, direction), carried(other, result, direction)) == 1)
+    }
+  }
 
   raft = @raft(start, direction)
   if runs_aground(raft, direction) { return Set() }
@@ -162,6 +197,12 @@ pub fn Pack.push(edit self, start: Square, direction: Direction) -> Set<Square> 
   var moved = Map<Square, Ice>()
   for square, ice in @squares {
     invariant moved.size + _rest.size() == @squares.size
+    invariant every kind: Ice {
+      moved.count((_, each) => each == kind)
+          + _rest.entry_list().count(entry => entry.value == kind)
+        == @amount(kind)
+    }
+
     invariant every later, _ in _rest { not moved.has(carried(later, raft, direction)) }
 
     moved[carried(square, raft, direction)] = ice

@@ -196,6 +196,8 @@ pub data Impact {
 pub fn Wave.strike(self, edit pack: Pack, seal: Square) -> Impact {
   proved require pack.has_ice(seal)  // No wave strikes once the chase has ended.
   claim pack.squares.size <= (old pack).squares.size
+  claim ice.loses_only_weak_ice(old pack, pack)
+  claim if result.cracked_lines == 0 { pack.squares.size == (old pack).squares.size }
   claim result.wave == self
 
   landing = @slide(pack, seal)
@@ -244,6 +246,10 @@ fn Wave.hits(self, pack: Pack) -> List<Hit> {
 
 // Returns how many of the floes that were hit gave way.
 fn Wave.push_floes(self, take hits: List<Hit>, edit pack: Pack, edit seal: Square) -> Int {
+  claim every kind: ice.Ice { pack.amount(kind) == (old pack).amount(kind) }
+  claim pack.squares.size == (old pack).squares.size
+  claim if (old pack).has_ice(old seal) { pack.has_ice(seal) }
+
   var pushed = 0
 
   // The far floes go first, to make room for the near ones.
