@@ -40,10 +40,25 @@ fn spread(start: Square, links: fn(Square) -> List<Square>) -> Set<Square> {
     every next in links(square) { result.has(next) }
   }
 
+  // It finds no more than that: it stays on one side of any border that no link crosses.
+  claim every side: List<Square> {
+    if every square in result {
+      every next in links(square) { side.has(next) == side.has(square) }
+    } {
+      every square in result { side.has(square) == side.has(start) }
+    }
+  }
+
   var found = Set.of([start]), waiting: List<Square> = [start]
   while waiting.pop() is some(square) {
     invariant every done in found {
       waiting.has(done) or every next in links(done) { found.has(next) }
+    }
+
+    invariant every later in waiting { found.has(later) }
+    invariant every side: List<Square> {
+      (every done in found { side.has(done) == side.has(start) })
+        or any done in found { links(done).any(next => side.has(next) != side.has(done)) }
     }
 
     linked = links(square)
@@ -51,6 +66,12 @@ fn spread(start: Square, links: fn(Square) -> List<Square>) -> Set<Square> {
       invariant every earlier in linked[..index] { found.has(earlier) }
       invariant every done in found {
         done == square or waiting.has(done) or every other in links(done) { found.has(other) }
+      }
+
+      invariant found.has(square) and every later in waiting { found.has(later) }
+      invariant every side: List<Square> {
+        (every done in found { side.has(done) == side.has(start) })
+          or any done in found { links(done).any(other => side.has(other) != side.has(done)) }
       }
 
       if not found.has(next) {
@@ -69,20 +90,108 @@ pub fn Pack.floe(self, start: Square) -> Set<Square> {
   spread(start, square => square.neighbors().filter(next => @has_ice(next)))
 }
 
+spec fn Pack.are_weakly_joined(self, one: Square, other: Square) -> Bool {
+  @at(one) == :weak and @at(other) == :weak and steps_between(one, other) == 1
+}
+
+// Each weak line is either all in `part`, or all outside it.
+pub spec fn Pack.has_whole_lines(self, part: [Square]) -> Bool {
+  every one: Square {
+    every other: Square {
+      if @are_weakly_joined(one, other) { part.has(one) == part.has(other) }
+    }
+  }
+}
+
+proof fn closed_lines_are_whole(pack: Pack, part: [Square]) {
+  require every square in part {
+    every next: Square {
+      if pack.are_weakly_joined(square, next) { part.has(next) }
+    }
+  }
+
+  claim pack.has_whole_lines(part)
+
+  prove every one: Square {
+    every other: Square {
+      pack.are_weakly_joined(one, other) == pack.are_weakly_joined(other, one)
+    }
+  }
+}
+
+// `line` is all of the weak line through `start`, and no more.
+spec fn Pack.is_weak_line(self, line: [Square], start: Square) -> Bool {
+  line.has(start)
+    and (every square in line { @at(square) == :weak })
+    and @has_whole_lines(line)
+    and every part: List<Square> {
+      if @has_whole_lines(part) {
+        every square in line { part.has(square) == part.has(start) }
+      }
+    }
+}
+
+fn Pack.weak_neighbors(self, square: Square) -> List<Square> {
+  claim every next: Square {
+    result.has(next) == (@at(next) == :weak and steps_between(square, next) == 1)
+  }
+
+  square.neighbors().filter(next => @at(next) == :weak)
+}
+
 pub fn Pack.weak_line(self, start: Square) -> Set<Square> {
   require @at(start) == :weak
   claim result.has(start)
   claim every square in result { @at(square) == :weak }
+  claim @is_weak_line(result.keys(), start)
 
-  spread(start, square => square.neighbors().filter(next => @at(next) == :weak))
+  line = spread(start, square => @weak_neighbors(square))
+  spec squares = line.keys()
+  prove every square: Square { squares.has(square) == line.has(square) }
+  prove every square in line { @at(square) == :weak }
+  prove every square in line {
+    every next: Square {
+      @weak_neighbors(square).has(next) == @are_weakly_joined(square, next)
+    }
+  }
+
+  prove every square in squares {
+    every next: Square {
+      if @are_weakly_joined(square, next) { squares.has(next) }
+    }
+  }
+
+  proof closed_lines_are_whole(self, squares)
+  prove every part: List<Square> {
+    if @has_whole_lines(part) {
+      every square in squares { part.has(square) == part.has(start) }
+    }
+  } by {
+    prove every square in line {
+      every next in @weak_neighbors(square) { part.has(next) == part.has(square) }
+    }
+
+    prove every square in line { part.has(square) == part.has(start) }
+  }
+
+  line
 }
 
 // Each square is as it was, or else it was weak and is now water.
-spec fn is_cracked_from(after: Pack, before: Pack) -> Bool {
+pub spec fn is_cracked_from(after: Pack, before: Pack) -> Bool {
   every square: Square {
     after.at(square) == before.at(square)
       or (before.at(square) == :weak and not after.has_ice(square))
   }
+}
+
+pub proof fn count_what_is_left(after: Pack, before: Pack) {
+  require is_cracked_from(after, before)
+  claim after.squares.size == before.squares.keys().count(square => after.has_ice(square))
+
+  kept = before.squares.keys().filter(square => after.has_ice(square))
+  pigeonhole(kept, square => square, after.squares.keys())
+  pigeonhole(after.squares.keys(), square => square, kept)
 }
 
 // Crumbles the whole weak line that passes through `start`, and returns the squares that it
@@ -92,6 +201,11 @@ pub fn Pack.crack(edit self, start: Square) -> Set<Square> {
   claim is_cracked_from(self, old self)
   claim @squares.size <= (old @squares).size
   claim not @has_ice(start)
+  claim (old self).is_weak_line(result.keys(), start)
+  claim every square: Square {
+    @has_ice(square) == ((old self).has_ice(square) and not result.has(square))
+  }
+
   claim loses_only_weak_ice(old self, self)
 
   line = @weak_line(start)

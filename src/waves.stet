@@ -1,6 +1,8 @@
 // How finished runs become waves, and what a wave does to the ice and the seal.
-import ./geometry { Direction, Square }
+import ./geometry { Direction, Square, lies_ahead, square_ahead }
 import ./ice { Pack, carried }
+
+part wave_rules
 
 pub const reach = 4          // How many squares a wave rolls on, past the orcas.
 pub const ridge_shelter = 2  // The height that each ridge takes from its lane.
@@ -20,43 +22,8 @@ pub type Wave { pub readonly finishes: List<Finish> } where finishes.size > 0
     are_side_by_side(@finishes[i - 1].at, @finishes[i].at, @finishes[0].direction)
   }
 
-spec fn are_side_by_side(left: Square, right: Square, heading: Direction) -> Bool {
-  if heading is :east | :west {
-    right.column == left.column and right.row == left.row + 1
-  } else {
-    right.row == left.row and right.column == left.column + 1
-  }
-}
-
 pub fn are_abreast(left: Finish, right: Finish) -> Bool {
   left.direction == right.direction and right.at == left.at.step(left.direction.across())
-}
-
-// Each run is in exactly one of the waves, and two that ended side by side are in the same one.
-pub spec fn are_raised_by(waves: [Wave], runs: [Finish]) -> Bool {
-  is_permutation(waves.flat_map(wave => wave.finishes), runs) and every left in runs {
-    every right in runs {
-      if left.direction == right.direction and are_side_by_side(left.at, right.at, left.direction) {
-        any wave in waves { wave.finishes.has(left) and wave.finishes.has(right) }
-      }
-    }
-  }
-}
-
-pub spec fn end_apart(runs: [Finish]) -> Bool {
-  every j in 0..runs.size {
-    every i in 0..j { runs[i].at != runs[j].at }
-  }
-}
-
-spec fn place(run: Finish) -> (Int, Int, Int) {
-  Square { column, row } = run.at
-  match run.direction {
-    :north => (0, -row, column)
-    :east => (1, column, row)
-    :south => (2, row, column)
-    :west => (3, -column, row)
-  }
 }
 
 // Takes the runs that ended in one turn, and joins those that ended side by side.
@@ -71,7 +38,9 @@ pub fn combine(finishes: [Finish]) -> List<Wave> {
   })
 
   prove every j in 0..in_order.size {
-    every i in 0..j { place(in_order[i]) <= place(in_order[j]) }
+    every i in 0..j {
+      place(in_order[i].at, in_order[i].direction) <= place(in_order[j].at, in_order[j].direction)
+    }
   }
 
   prove if end_apart(finishes) { end_apart(in_order) }
@@ -108,23 +77,29 @@ pub fn combine(finishes: [Finish]) -> List<Wave> {
   waves
 }
 
-pub proof fn lanes_in_order(wave: Wave) {
-  claim every lane, run in wave.finishes {
-    geometry.lies_ahead(run.at, wave.finishes[0].at, wave.direction().across(), lane)
-  }
-
-  claim end_apart(wave.finishes)
-}
-
 pub fn Wave.direction(self) -> Direction { @finishes[0].direction }
 
 pub fn Wave.height(self) -> Int { @finishes.sum(finish => finish.lift) }
 
 // The squares that the wave rolls over: the orcas' lanes, and one more on each side.
 pub fn Wave.squares(self) -> List<Square> {
+  claim every square: Square {
+    if @covers(square) { result.has(square) }
+  }
+
   var squares = List<Square>()
   for ahead in 1..=reach {
+    invariant every square: Square {
+      if @covers(square) and @distance_to(square) < ahead { squares.has(square) }
+    }
+
     for lane in -1..=@finishes.size {
+      invariant every square: Square {
+        if @covers(square) and (@distance_to(square), @lane_of(square)) < (ahead, lane) {
+          squares.has(square)
+        }
+      }
+
       squares.push(@finishes[0].at.step(@direction().across(), lane).step(@direction(), ahead))
     }
   }
@@ -134,6 +109,8 @@ pub fn Wave.squares(self) -> List<Square> {
 
 // What's left of the wave on a square, after the ridges on the way there and any that's on it.
 pub fn Wave.height_at(self, pack: Pack, square: Square) -> Int {
+  claim result == @crest(pack, square)
+
   direction = @direction()
   origin = @finishes[0].at
   ahead = square.along(direction) - origin.along(direction)
@@ -142,6 +119,8 @@ pub fn Wave.height_at(self, pack: Pack, square: Square) -> Int {
 
   var height = @height()
   for back in 0..ahead {
+    invariant height == @height() - 2 * ridges_up_to(pack, square, direction, back)
+
     if pack.at(square.step(direction, -back)) == :ridge { height -= ridge_shelter }
   }
 
@@ -150,8 +129,15 @@ pub fn Wave.height_at(self, pack: Pack, square: Square) -> Int {
 
 // Returns where the wave leaves the seal, which may be in the water or ashore.
 fn Wave.slide(self, pack: Pack, seal: Square) -> Square {
+  claim if pack.has_ice(seal) { result == @landing(pack, seal) }
+
   var at = seal
-  for _ in seal_grip..@height_at(pack, seal) {
+  for spent in seal_grip..@height_at(pack, seal) {
+    invariant if pack.has_ice(seal) {
+      pack.has_ice(at)
+        and slid(pack, at, @direction(), @crest(pack, seal) - spent) == @landing(pack, seal)
+    }
+
     next = at.step(@direction())
     is_cliff = not next.is_at_sea() and not next.is_ashore()
     if is_cliff or pack.at(next) == :ridge { break }
@@ -172,6 +158,8 @@ fn Wave.flattens(self, pack: Pack, square: Square) -> Bool {
 
 // Says where the wave would wash the seal, or none for a splash, without touching the ice.
 pub fn Wave.forecast(self, pack: Pack, seal: Square) -> Square? {
+  claim if pack.has_ice(seal) { (result is none) == @sinks(pack, seal) }
+
   landing = @slide(pack, seal)
   is_safe = match pack.at(landing) {
     some(:weak) => not pack.weak_line(landing).any(square => @cracks(pack, square))
@@ -200,19 +188,21 @@ pub fn Wave.strike(self, edit pack: Pack, seal: Square) -> Impact {
   claim if result.cracked_lines == 0 { pack.squares.size == (old pack).squares.size }
   claim result.wave == self
 
+  // The ice that's lost is just the weak lines that it breaks.
+  claim pack.squares.size
+    == (old pack).squares.keys().count(square => not @breaks(old pack, square))
+  claim @sinks(old pack, seal) == not (pack.has_ice(result.seal) or result.seal.is_ashore())
+
   landing = @slide(pack, seal)
   var impact = Impact { wave: self, washed: seal.distance(landing), seal: landing }
-
-  for square in @squares() {
-    if @cracks(pack, square) {
-      _ = pack.crack(square)
-      impact.cracked_lines += 1
-    }
-  }
+  impact.cracked_lines = @crack_lines(edit pack)
+  spec cracked = pack
 
   // A ridge shelters what's behind it from the wave that flattens it.
   hits = @hits(pack)
   for square in @squares().filter(square => @flattens(pack, square)) {
+    invariant pack.squares.keys() == cracked.squares.keys()
+
     pack.flatten(square)
     impact.flattened_ridges += 1
   }
@@ -223,6 +213,47 @@ pub fn Wave.strike(self, edit pack: Pack, seal: Square) -> Impact {
   }
 
   impact
+}
+
+// Returns how many weak lines gave way.
+fn Wave.crack_lines(self, edit pack: Pack) -> Int {
+  claim ice.is_cracked_from(pack, old pack) and ice.loses_only_weak_ice(old pack, pack)
+  claim pack.squares.size <= (old pack).squares.size
+  claim pack.squares.size
+    == (old pack).squares.keys().count(square => not @breaks(old pack, square))
+  claim if result == 0 { identical(pack, old pack) }
+  claim every square, _ in (old pack).squares { pack.has_ice(square) != @breaks(old pack, square) }
+
+  squares = @squares()
+  var cracked = 0
+  for index, square in squares {
+    invariant ice.is_cracked_from(pack, old pack) and ice.loses_only_weak_ice(old pack, pack)
+    invariant (old pack).has_whole_lines(pack.squares.keys())
+    invariant every done in squares[..index] {
+      pack.at(done) != :weak or @crest(old pack, done) < 2
+    }
+
+    invariant every part: List<Square> {
+      if @spares(old pack, part) {
+        every kept in part { pack.at(kept) == (old pack).at(kept) }
+      }
+    }
+
+    proof cracks_leave_heights(self, old pack, pack)
+    if @cracks(pack, square) {
+      prove every part: List<Square> {
+        if @spares(old pack, part) { pack.has_whole_lines(part) and not part.has(square) }
+      }
+
+      _ = pack.crack(square)
+      cracked += 1
+    }
+  }
+
+  prove @spares(old pack, pack.squares.keys())
+  prove every square, _ in (old pack).squares { pack.has_ice(square) != @breaks(old pack, square) }
+  proof ice.count_what_is_left(pack, old pack)
+  cracked
 }
 
 // A floe that the wave has hit, known by one of its squares, and how far the wave drives it.
