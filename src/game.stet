@@ -67,6 +67,13 @@ pub fn Game.move_orcas(edit self, orders: Orders) -> List<Impact> {
     }
   }
 
+  // A wave that strikes alone ends the game with a splash just when the rules say that it does.
+  claim every wave: waves.Wave {
+    if pod.raises_only(old @pod, orders, old @pack, wave) {
+      (@ending() == :splash) == wave.sinks(old @pack, old @seal)
+    }
+  }
+
   finishes = pod.obey(edit @pod, orders, @pack)
   var impacts = List<Impact>()
   for wave in waves.combine(finishes) {
@@ -74,7 +81,7 @@ pub fn Game.move_orcas(edit self, orders: Orders) -> List<Impact> {
       done.wave.height() == pod.height_ordered(old @pod, orders, done.wave.finishes)
     }
 
-    proof waves.lanes_in_order(wave)
+    proof waves.lanes_in_order(wave.finishes)
     proof pod.lifts_add_up(old @pod, orders, wave.finishes)
     impact = wave.strike(edit @pack, @seal)
     @seal = impact.seal

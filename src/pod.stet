@@ -1,7 +1,9 @@
 // The three orcas, and the orders that they take.
 import ./geometry { Direction, Square, lies_ahead, square_ahead, steps_between }
 import ./ice { Pack }
-import ./waves { Finish }
+import ./waves { Finish, Wave }
+
+part pod_rules
 
 pub const pod_size = 3
 pub const names: [Char; pod_size] = ['X', 'Y', 'Z']
@@ -38,39 +40,6 @@ pub type Obstacle =
   | crowded(Square)
 
 pub data Refusal { orca: Int, obstacle: Obstacle }
-
-spec fn has_room(pack: Pack, from: Square, direction: Direction, length: Int) -> Bool {
-  every count in 1..=length {
-    square_ahead(from, direction, count) is some(square) and not pack.has_ice(square)
-  }
-}
-
-// Where an order takes the orca in this turn, or none if the rules don't let it do that.
-pub spec fn end_of(orca: Orca, order: Order, pack: Pack) -> Square? {
-  match order {
-    :breathe => orca.at
-    :swim(to) => if steps_between(orca.at, to) <= 5 and pack.is_open_water(to) { to } else { none }
-    :run(direction, length) => {
-      if not (2 <= length <= orca.breath and has_room(pack, orca.at, direction, length)) {
-        return none
-      }
-
-      square_ahead(orca.at, direction, min(length, 3))
-    }
-    :carry_on => {
-      Charge { direction, squares_left } = try orca.charge
-      if not has_room(pack, orca.at, direction, squares_left) { return none }
-      square_ahead(orca.at, direction, squares_left)
-    }
-  }
-}
-
-pub spec fn are_legal(pod: Pod, orders: Orders, pack: Pack) -> Bool {
-  every i in 0..pod_size {
-    end_of(pod[i], orders[i], pack) is some(end)
-      and every other in 0..i { end_of(pod[other], orders[other], pack) != end }
-  }
-}
 
 // Returns the first square of a run that isn't open water.
 pub fn first_blocked(pack: Pack, from: Square, direction: Direction, length: Int) -> Square? {
@@ -123,12 +92,6 @@ fn Orca.destination(self, order: Order) -> Square {
   }
 }
 
-pub spec fn is_within_breath(pod: Pod, orders: Orders) -> Bool {
-  every i in 0..pod_size {
-    if orders[i] is :run(_, length) { length <= pod[i].breath }
-  }
-}
-
 // The orcas all move at once and can dive past each other, but can't stop on the same square.
 pub fn refusal(pod: Pod, orders: Orders, pack: Pack) -> Refusal? {
   claim (result is none) == are_legal(pod, orders, pack)
@@ -152,54 +115,6 @@ pub fn refusal(pod: Pod, orders: Orders, pack: Pack) -> Refusal? {
   none
 }
 
-// A short run ends at once and lifts a wave by 1. A long one ends a turn later, and lifts it by 2.
-pub spec fn run_ended(orca: Orca, order: Order) -> Finish? {
-  match order {
-    :run(direction, length) if 2 <= length <= 3 => {
-      Finish { at: try square_ahead(orca.at, direction, length), direction, lift: 1 }
-    }
-    :carry_on => {
-      Charge { direction, squares_left } = try orca.charge
-      Finish { at: try square_ahead(orca.at, direction, squares_left), direction, lift: 2 }
-    }
-    :breathe | :swim(_) | :run(_, _) => none
-  }
-}
-
-pub spec fn runs_ended(pod: Pod, orders: Orders) -> [Finish] {
-  claim every finish: Finish {
-    result.has(finish) == any i in 0..pod_size { run_ended(pod[i], orders[i]) == finish }
-  }
-
-  listed(run_ended(pod[0], orders[0]))
-    + listed(run_ended(pod[1], orders[1]))
-    + listed(run_ended(pod[2], orders[2]))
-}
-
-// What an orca's order adds to this wave.
-pub spec fn lift_given(orca: Orca, order: Order, runs: [Finish]) -> Int {
-  if not (run_ended(orca, order) is some(run) and runs.has(run)) { return 0 }
-  if order == :carry_on { 2 } else { 1 }
-}
-
-pub spec fn height_ordered(pod: Pod, orders: Orders, runs: [Finish]) -> Int {
-  lift_given(pod[0], orders[0], runs)
-    + lift_given(pod[1], orders[1], runs)
-    + lift_given(pod[2], orders[2], runs)
-}
-
-pub proof fn lifts_add_up(pod: Pod, orders: Orders, runs: [Finish]) {
-  require waves.end_apart(runs), waves.end_apart(runs_ended(pod, orders))
-  require every run in runs { runs_ended(pod, orders).has(run) }
-  claim runs.sum(run => run.lift) == height_ordered(pod, orders, runs)
-
-  if runs.size > 0 { lifts_add_up(pod, orders, runs[..runs.size - 1]) }
-}
-
-spec fn listed(run: Finish?) -> [Finish] {
-  if run is some(finish) { [finish] } else { [] }
-}
-
 // Returns the end of the orca's run, if the order has it finish one this turn.
 pub fn Orca.finish(self, order: Order) -> Finish? {
   match order {
@@ -209,43 +124,6 @@ pub fn Orca.finish(self, order: Order) -> Finish? {
     :carry_on => Finish { at: @destination(order), direction: try @charge?.direction, lift: 2 }
     :breathe | :swim(_) | :run(_, _) => none
   }
-}
-
-// Breath that's spent on a run is either run at once or kept as a charge. A charge comes from
-// nothing else, and lasts for one turn.
-spec fn pays_its_way(before: Orca, order: Order, after: Orca) -> Bool {
-  paid = before.breath - after.breath
-  match order {
-    :breathe => after.at == before.at and after.charge is none
-    :swim(_) => steps_between(before.at, after.at) <= 5 and paid == 0 and after.charge is none
-    :run(direction, length) => {
-      kept = after.charge?.squares_left else 0
-      paid == length
-        and kept == max(paid - 3, 0)
-        and lies_ahead(after.at, before.at, direction, paid - kept)
-        and (kept == 0 or after.charge?.direction == direction)
-    }
-    :carry_on => {
-      before.charge is some(charge)
-        and lies_ahead(after.at, before.at, charge.direction, charge.squares_left)
-        and paid == 0
-        and after.charge is none
-    }
-  }
-}
-
-pub spec fn all_pay_their_way(before: Pod, orders: Orders, after: Pod) -> Bool {
-  every i in 0..pod_size { pays_its_way(before[i], orders[i], after[i]) }
-}
-
-// Over both turns of a long run, an orca covers just the squares that it paid for, and it can't
-// carry on for a third.
-pub proof fn long_run_is_paid_for(start: Orca, order: Order, halfway: Orca, end: Orca) {
-  require pays_its_way(start, order, halfway), pays_its_way(halfway, :carry_on, end)
-  claim order is :run(direction, length) and lies_ahead(end.at, start.at, direction, length)
-  claim steps_between(start.at, halfway.at) + steps_between(halfway.at, end.at)
-    == start.breath - end.breath
-  claim every later: Orca { not pays_its_way(end, :carry_on, later) }
 }
 
 fn Orca.obey(edit self, order: Order, pack: Pack) {
@@ -261,18 +139,6 @@ fn Orca.obey(edit self, order: Order, pack: Pack) {
     }
     :swim(_) | :carry_on => {}
   }
-}
-
-spec fn ends_run(orca: Orca, order: Order, heading: Direction) -> Bool {
-  match order {
-    :run(direction, length) => direction == heading and 2 <= length <= 3
-    :carry_on => orca.charge?.direction == heading
-    :breathe | :swim(_) => false
-  }
-}
-
-pub spec fn are_apart(pod: Pod) -> Bool {
-  pod[0].at != pod[1].at and pod[0].at != pod[2].at and pod[1].at != pod[2].at
 }
 
 // Carries out one turn's orders, and returns the runs that finish in it.

@@ -10,11 +10,23 @@ spec fn are_side_by_side(left: Square, right: Square, heading: Direction) -> Boo
   }
 }
 
+pub spec fn end_abreast(left: Finish, right: Finish) -> Bool {
+  left.direction == right.direction and are_side_by_side(left.at, right.at, left.direction)
+}
+
+pub spec fn is_line(runs: [Finish]) -> Bool {
+  runs.size > 0 and every i in 1..runs.size { end_abreast(runs[i - 1], runs[i]) }
+}
+
+pub spec fn are_same_runs(one: [Finish], other: [Finish]) -> Bool {
+  every run: Finish { one.has(run) == other.has(run) }
+}
+
 // Each run is in exactly one of the waves, and two that ended side by side are in the same one.
 pub spec fn are_raised_by(waves: [Wave], runs: [Finish]) -> Bool {
   is_permutation(waves.flat_map(wave => wave.finishes), runs) and every left in runs {
     every right in runs {
-      if left.direction == right.direction and are_side_by_side(left.at, right.at, left.direction) {
+      if end_abreast(left, right) {
         any wave in waves { wave.finishes.has(left) and wave.finishes.has(right) }
       }
     }
@@ -27,6 +39,7 @@ pub spec fn end_apart(runs: [Finish]) -> Bool {
   }
 }
 
+// The direction, how far that way the square lies, and its lane.
 spec fn place(square: Square, direction: Direction) -> (Int, Int, Int) {
   Square { column, row } = square
   match direction {
@@ -37,12 +50,35 @@ spec fn place(square: Square, direction: Direction) -> (Int, Int, Int) {
   }
 }
 
-pub proof fn lanes_in_order(wave: Wave) {
-  claim every lane, run in wave.finishes {
-    lies_ahead(run.at, wave.finishes[0].at, wave.direction().across(), lane)
+spec fn comes_before(one: Finish, other: Finish) -> Bool {
+  place(one.at, one.direction) < place(other.at, other.direction)
+}
+
+pub proof fn lanes_in_order(line: [Finish]) {
+  require is_line(line)
+  claim every lane, run in line {
+    run.direction == line[0].direction
+      and lies_ahead(run.at, line[0].at, run.direction.across(), lane)
   }
 
-  claim end_apart(wave.finishes)
+  claim end_apart(line)
+}
+
+proof fn sorting_lines_up(sorted: [Finish], line: [Finish]) {
+  require sorted.strictly_sorted(comes_before), is_line(line), are_same_runs(sorted, line)
+  claim sorted == line
+
+  lanes_in_order(line)
+  same_members_sorted(sorted, line, comes_before)
+}
+
+proof fn sorting_joins_neighbors(sorted: [Finish]) {
+  require sorted.strictly_sorted(comes_before)
+  claim every i, left in sorted {
+    every j, right in sorted {
+      if end_abreast(left, right) { j == i + 1 }
+    }
+  }
 }
 
 spec fn Wave.distance_to(self, square: Square) -> Int {

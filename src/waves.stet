@@ -31,35 +31,32 @@ pub fn combine(finishes: [Finish]) -> List<Wave> {
   // Each run goes into exactly one wave.
   claim is_permutation(result.flat_map(wave => wave.finishes), finishes)
   claim if end_apart(finishes) { are_raised_by(result, finishes) }
+  claim every line: List<Finish> {
+    if end_apart(finishes) and is_line(line) and are_same_runs(finishes, line) {
+      result.size == 1 and result[0].finishes == line
+    }
+  }
 
   in_order = finishes.sorted_by(finish => {
     direction = finish.direction
     (Int(direction), finish.at.along(direction), finish.at.along(direction.across()))
   })
 
-  prove every j in 0..in_order.size {
-    every i in 0..j {
-      place(in_order[i].at, in_order[i].direction) <= place(in_order[j].at, in_order[j].direction)
-    }
-  }
-
   prove if end_apart(finishes) { end_apart(in_order) }
-  prove every i, left in in_order {
-    every j, right in in_order {
-      if end_apart(in_order)
-          and left.direction == right.direction
-          and are_side_by_side(left.at, right.at, left.direction) {
-        j == i + 1
-      }
-    }
+  prove if end_apart(finishes) { in_order.strictly_sorted(comes_before) }
+  proof if end_apart(finishes) { sorting_joins_neighbors(in_order) }
+  prove every line: List<Finish> {
+    if end_apart(finishes) and is_line(line) and are_same_runs(finishes, line) { in_order == line }
+  } by {
+    sorting_lines_up(in_order, line)
   }
 
   var waves = List<Wave>()
   for index, finish in in_order {
     invariant waves.flat_map(wave => wave.finishes) == in_order[..index]
+    invariant if is_line(in_order) { waves.size == min(index, 1) }
     invariant every i in 1..index {
-      if in_order[i - 1].direction == in_order[i].direction
-          and are_side_by_side(in_order[i - 1].at, in_order[i].at, in_order[i].direction) {
+      if end_abreast(in_order[i - 1], in_order[i]) {
         any wave in waves {
           wave.finishes.has(in_order[i - 1]) and wave.finishes.has(in_order[i])
         }
