@@ -58,10 +58,29 @@ pub fn Square.distance(self, other: Square) -> Int {
 
 // Includes this square, and any that are outside the sea.
 pub fn Square.squares_within(self, steps: Int) -> List<Square> {
+  claim every square: Square {
+    if steps_between(self, square) <= steps { result.has(square) }
+  }
+
   var squares = List<Square>()
   for east in -steps..=steps {
+    invariant every square: Square {
+      if steps_between(self, square) <= steps and square.column < @column + east {
+        squares.has(square)
+      }
+    }
+
     left = steps - east.abs()
-    for south in -left..=left { squares.push(@step(:east, east).step(:south, south)) }
+    for south in -left..=left {
+      invariant every square: Square {
+        if steps_between(self, square) <= steps
+            and (square.column, square.row) < (@column + east, @row + south) {
+          squares.has(square)
+        }
+      }
+
+      squares.push(@step(:east, east).step(:south, south))
+    }
   }
 
   squares

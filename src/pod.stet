@@ -95,6 +95,15 @@ fn Orca.destination(self, order: Order) -> Square {
 // The orcas all move at once and can dive past each other, but can't stop on the same square.
 pub fn refusal(pod: Pod, orders: Orders, pack: Pack) -> Refusal? {
   claim (result is none) == are_legal(pod, orders, pack)
+  claim if result is some(reason)
+      and every i in 0..pod_size { end_of(pod[i], orders[i], pack) is not none } {
+    reason.obstacle is :crowded(square) and any j in 0..pod_size {
+      any i in 0..j {
+        end_of(pod[i], orders[i], pack) == square and end_of(pod[j], orders[j], pack) == square
+      }
+    }
+  }
+
   claim if result is none { is_within_breath(pod, orders) }
 
   for index, orca in pod {

@@ -2,7 +2,7 @@
 import ./game { Game }
 import ./geometry { Direction, Square, sea_columns }
 import ./ice { Pack }
-import ./pod { Orders, Pod, run_speed, shortest_run, swim_range }
+import ./pod { Orders, Pod, end_of, pod_size, run_ended, run_speed, shortest_run, swim_range }
 import ./seal
 import ./waves { Finish, Wave }
 
@@ -41,17 +41,56 @@ fn lines_from(first: Dash, others: [Dash]) -> List<List<Dash>> {
   lines
 }
 
+// `goal` is legal, and differs from the orders only in what the resting orcas do.
+spec fn is_way_out(orcas: Pod, pack: Pack, orders: Orders, goal: Orders) -> Bool {
+  pod.are_legal(orcas, goal, pack) and every i in 0..pod_size {
+    orders[i] == :breathe or end_of(orcas[i], orders[i], pack) == end_of(orcas[i], goal[i], pack)
+  }
+}
+
 // Has any resting orca swim off a square that another is bound for. Returns none if there's no way
 // to make the orders legal.
 fn make_way(orcas: Pod, pack: Pack, orders: Orders) -> Orders? {
+  proved require pod.are_apart(orcas)
+  claim if result is some(legal) {
+    pod.are_legal(orcas, legal, pack) and every i in 0..pod_size {
+      run_ended(orcas[i], legal[i]) == run_ended(orcas[i], orders[i])
+    }
+  }
+
+  claim if result is none {
+    every goal: Orders { not is_way_out(orcas, pack, orders, goal) }
+  }
+
   refusal = pod.refusal(orcas, orders, pack) else return orders
   :crowded(square) = refusal.obstacle else return none
   in_way = try orcas.find_where(orca => orca.at == square)
   if orders[in_way] != :breathe { return none }
 
-  for to in square.squares_within(swim_range).sorted_by(to => to.distance(square)) {
+  places = square.squares_within(swim_range).sorted_by(to => to.distance(square))
+  prove every goal: Orders {
+    if is_way_out(orcas, pack, orders, goal) {
+      end_of(orcas[in_way], goal[in_way], pack) is some(to)
+        and places.has(to)
+        and end_of(orcas[in_way], :swim(to), pack) == to
+    }
+  }
+
+  for index, to in places {
+    invariant every goal: Orders {
+      if is_way_out(orcas, pack, orders, goal) {
+        every tried in places[..index] { end_of(orcas[in_way], goal[in_way], pack) != tried }
+      }
+    }
+
     var moved = orders
     moved[in_way] = :swim(to)
+    prove every goal: Orders {
+      if is_way_out(orcas, pack, orders, goal) and end_of(orcas[in_way], goal[in_way], pack) == to {
+        is_way_out(orcas, pack, moved, goal)
+      }
+    }
+
     if make_way(orcas, pack, moved) is some(legal) { return legal }
   }
 
@@ -60,6 +99,8 @@ fn make_way(orcas: Pod, pack: Pack, orders: Orders) -> Orders? {
 
 // Every wave that the orcas could raise this turn, one at a time.
 pub fn strikes(orcas: Pod, pack: Pack) -> List<Strike> {
+  proved require pod.are_apart(orcas)
+
   var found = List<Strike>()
   for direction in Direction.all {
     for _, level in dashes(orcas, pack, direction)
