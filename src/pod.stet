@@ -126,6 +126,10 @@ pub fn refusal(pod: Pod, orders: Orders, pack: Pack) -> Refusal? {
 
 // Returns the end of the orca's run, if the order has it finish one this turn.
 pub fn Orca.finish(self, order: Order) -> Finish? {
+  claim every pack: Pack {
+    if end_of(self, order, pack) is not none { result == run_ended(self, order) }
+  }
+
   match order {
     :run(direction, length) if length <= run_speed => {
       Finish { at: @destination(order), direction, lift: 1 }

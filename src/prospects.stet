@@ -6,6 +6,8 @@ import ./pod { Orders, Pod, end_of, pod_size, run_ended, run_speed, shortest_run
 import ./seal
 import ./waves { Finish, Wave }
 
+part strike_rules
+
 // A wave that the orcas can raise in one turn, and the orders that do it.
 pub data Strike { wave: Wave, orders: Orders }
 
@@ -13,13 +15,40 @@ pub data Strike { wave: Wave, orders: Orders }
 data Dash { orca: Int, order: pod.Order, finish: Finish }
 
 fn dashes(orcas: Pod, pack: Pack, direction: Direction) -> List<Dash> {
+  claim every dash in result { is_dash(orcas, pack, dash) }
+  claim every dash: Dash {
+    if is_dash(orcas, pack, dash) and dash.finish.direction == direction { result.has(dash) }
+  }
+
   var found = List<Dash>()
   for index, orca in orcas {
+    invariant every dash in found { is_dash(orcas, pack, dash) }
+    invariant every dash: Dash {
+      if is_dash(orcas, pack, dash) and dash.finish.direction == direction and dash.orca < index {
+        found.has(dash)
+      }
+    }
+
     var orders = List<pod.Order>()
     if orca.charge?.direction == direction { orders.push(:carry_on) }
     for length in shortest_run..=run_speed { orders.push(:run(direction, length)) }
 
-    for order in orders {
+    prove every dash: Dash {
+      if is_dash(orcas, pack, dash) and dash.finish.direction == direction and dash.orca == index {
+        orders.has(dash.order)
+      }
+    }
+
+    spec earlier = found
+    for tried, order in orders {
+      invariant every dash in found { is_dash(orcas, pack, dash) }
+      invariant every dash in earlier { found.has(dash) }
+      invariant every dash: Dash {
+        if is_dash(orcas, pack, dash) and dash.orca == index and orders[..tried].has(dash.order) {
+          found.has(dash)
+        }
+      }
+
       if orca.obstacle(order, pack) is none and orca.finish(order) is some(finish) {
         found.push(Dash { orca: index, order, finish })
       }
@@ -32,20 +61,34 @@ fn dashes(orcas: Pod, pack: Pack, direction: Direction) -> List<Dash> {
 // Each line of dashes that starts with `first` and goes on side by side. Short lines matter too,
 // since a small wave may leave the seal on a weak line that a bigger one would wash it past.
 fn lines_from(first: Dash, others: [Dash]) -> List<List<Dash>> {
+  claim every line in result { goes_on_from(line, first, others) }
+  claim every line: List<Dash> {
+    if goes_on_from(line, first, others) { result.has(line) }
+  }
+
   var lines: List<List<Dash>> = [[first]]
-  for next in others {
+  for index, next in others {
+    invariant every line in lines { goes_on_from(line, first, others) }
+    invariant every line: List<Dash> {
+      if goes_on_from(line, first, others) and (line.size == 1 or others[..index].has(line[1])) {
+        lines.has(line)
+      }
+    }
+
     if not waves.are_abreast(first.finish, next.finish) { continue }
-    for rest in lines_from(next, others) { lines.push([first] + rest) }
+    rests = lines_from(next, others)
+    prove every line: List<Dash> {
+      if goes_on_from(line, first, others) and line.size > 1 and line[1] == next {
+        rests.has(line[1..]) and line == [first] + line[1..]
+      }
+    } by {
+      prove goes_on_from(line[1..], next, others)
+    }
+
+    lines.append(rests.map(rest => [first] + rest))
   }
 
   lines
-}
-
-// `goal` is legal, and differs from the orders only in what the resting orcas do.
-spec fn is_way_out(orcas: Pod, pack: Pack, orders: Orders, goal: Orders) -> Bool {
-  pod.are_legal(orcas, goal, pack) and every i in 0..pod_size {
-    orders[i] == :breathe or end_of(orcas[i], orders[i], pack) == end_of(orcas[i], goal[i], pack)
-  }
 }
 
 // Has any resting orca swim off a square that another is bound for. Returns none if there's no way
@@ -97,23 +140,134 @@ fn make_way(orcas: Pod, pack: Pack, orders: Orders) -> Orders? {
   none
 }
 
+fn by_level_and_lane(all: [Dash], direction: Direction) -> List<Dash> {
+  claim every dash in all { result.has(dash) }
+  claim every dash in result { all.has(dash) }
+
+  levels = all.group_by(dash => dash.finish.at.along(direction))
+  prove every dash in all {
+    any _, level in levels { level.has(dash) }
+  } by {
+    prove levels[dash.finish.at.along(direction)].has(dash)
+  }
+
+  var sorted = List<Dash>()
+  for _, level in levels {
+    invariant every key, done in levels {
+      _rest.has(key) or every dash in done { sorted.has(dash) }
+    }
+
+    sorted.append(level.sorted_by(dash => dash.finish.at.along(direction.across())))
+  }
+
+  sorted
+}
+
+fn lines_heading(orcas: Pod, pack: Pack, direction: Direction) -> List<List<Dash>> {
+  claim every line in result { is_line(orcas, pack, line) }
+  claim every line: List<Dash> {
+    if is_line(orcas, pack, line) and line[0].finish.direction == direction { result.has(line) }
+  }
+
+  all = dashes(orcas, pack, direction)
+  firsts = by_level_and_lane(all, direction)
+  prove every line: List<Dash> {
+    if is_line(orcas, pack, line) and line[0].finish.direction == direction {
+      goes_on_from(line, line[0], all) and all.has(line[0])
+    }
+  } by {
+    line_has_each_orca_once(orcas, pack, line)
+  }
+
+  lines = firsts.flat_map(first => lines_from(first, all))
+  prove every line in lines {
+    any first in firsts { goes_on_from(line, first, all) }
+  }
+
+  prove every line in lines {
+    every dash in line { all.has(dash) }
+  }
+
+  lines
+}
+
+// Returns none if the other orcas can't keep out of the line's way.
+fn strike_of(orcas: Pod, pack: Pack, line: [Dash]) -> Strike? {
+  proved require pod.are_apart(orcas) and is_line(orcas, pack, line)
+  claim if result is some(strike) {
+    strike.wave.finishes == line.map(dash => dash.finish)
+      and pod.raises_only(orcas, strike.orders, pack, strike.wave)
+  }
+
+  claim every goal: Orders {
+    if pod.are_legal(orcas, goal, pack) and is_ordered(line, goal) { result is not none }
+  }
+
+  proof line_has_each_orca_once(orcas, pack, line)
+  var runs = pod.all_breathe
+  for index, dash in line {
+    invariant is_ordered(line[..index], runs)
+    invariant every i in 0..pod_size {
+      runs[i] == :breathe or line[..index].any(done => done.orca == i)
+    }
+
+    runs[dash.orca] = dash.order
+  }
+
+  prove every goal: Orders {
+    if pod.are_legal(orcas, goal, pack) and is_ordered(line, goal) {
+      is_way_out(orcas, pack, runs, goal)
+    }
+  }
+
+  orders = try make_way(orcas, pack, runs)
+  finishes = line.map(dash => dash.finish)
+  proof waves.lanes_in_order(finishes)
+  prove every dash in line {
+    run_ended(orcas[dash.orca], orders[dash.orca]) == dash.finish
+  }
+
+  prove waves.are_same_runs(pod.runs_ended(orcas, orders), finishes)
+  Strike { wave: waves.combine(finishes)[0], orders }
+}
+
 // Every wave that the orcas could raise this turn, one at a time.
 pub fn strikes(orcas: Pod, pack: Pack) -> List<Strike> {
   proved require pod.are_apart(orcas)
+  claim every strike in result { pod.raises_only(orcas, strike.orders, pack, strike.wave) }
+  claim every orders: Orders {
+    every wave: Wave {
+      if pod.raises_only(orcas, orders, pack, wave) { result.any(strike => strike.wave == wave) }
+    }
+  }
+
+  lines = Direction.all.flat_map(direction => lines_heading(orcas, pack, direction))
+  prove every line in lines { is_line(orcas, pack, line) }
+  prove every line: List<Dash> {
+    if is_line(orcas, pack, line) { lines.has(line) }
+  }
 
   var found = List<Strike>()
-  for direction in Direction.all {
-    for _, level in dashes(orcas, pack, direction)
-        .group_by(dash => dash.finish.at.along(direction)) {
-      in_lanes = level.sorted_by(dash => dash.finish.at.along(direction.across()))
-      for line in in_lanes.flat_map(first => lines_from(first, level)) {
-        var runs = pod.all_breathe
-        for dash in line { runs[dash.orca] = dash.order }
-
-        orders = make_way(orcas, pack, runs) else continue
-        found.push(Strike { wave: waves.combine(line.map(dash => dash.finish))[0], orders })
+  for index, line in lines {
+    invariant every strike in found { pod.raises_only(orcas, strike.orders, pack, strike.wave) }
+    invariant every done in lines[..index] {
+      every goal: Orders {
+        if pod.are_legal(orcas, goal, pack) and is_ordered(done, goal) {
+          found.any(strike => strike.wave.finishes == done.map(dash => dash.finish))
+        }
       }
     }
+
+    if strike_of(orcas, pack, line) is some(strike) { found.push(strike) }
+  }
+
+  prove every orders: Orders {
+    every wave: Wave {
+      if pod.raises_only(orcas, orders, pack, wave) { found.any(strike => strike.wave == wave) }
+    }
+  } by {
+    wave_comes_from_line(orcas, pack, orders, wave)
+    prove lines.has(line_behind(orcas, orders, wave))
   }
 
   found
