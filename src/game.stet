@@ -36,6 +36,17 @@ pub fn Game.ending(self) -> Ending? {
 // How many columns will have melted when the seal has made its move in this round.
 pub fn Game.thaw_line(self) -> Int { max(@round - thaw_round + 1, 0) * thaw_speed }
 
+// The ice that this round's thaw will leave, unless the seal drifts.
+pub fn Game.thawed_pack(self) -> Pack {
+  claim every square: Square {
+    result.at(square) == if square.column < 2 * (@round - 30) { none } else { @pack.at(square) }
+  }
+
+  var left = copy @pack
+  left.melt_west_of(@thaw_line())
+  left
+}
+
 // Returns what each wave did, in order.
 pub fn Game.move_orcas(edit self, orders: Orders) -> List<Impact> {
   require @ending() is none and @to_move == :orcas
@@ -98,6 +109,10 @@ pub fn Game.move_seal(edit self, move: seal.Move) {
   claim if fails { identical(self, old self) }
   claim if succeeds and @ending() is none { @round == old @round + 1 }
   claim @pod == old @pod
+  claim if move is :go(to) { succeeds == seal.is_in_reach(old @pack, old @seal, to) }
+  claim if succeeds and move is :go(to) {
+    @seal == to and identical(@pack, (old self).thawed_pack())
+  }
 
   // Until the thaw, the seal's own move never puts it in the water.
   claim if old @round <= 30 { @ending() != :splash }

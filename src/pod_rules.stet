@@ -89,6 +89,14 @@ pub spec fn raises_only(pod: Pod, orders: Orders, pack: Pack, wave: Wave) -> Boo
   are_legal(pod, orders, pack) and waves.are_same_runs(runs_ended(pod, orders), wave.finishes)
 }
 
+pub spec fn one_wave_can_sink(pod: Pod, pack: Pack, seal: Square) -> Bool {
+  pack.has_ice(seal) and any orders: Orders {
+    any wave: Wave {
+      raises_only(pod, orders, pack, wave) and wave.sinks(pack, seal)
+    }
+  }
+}
+
 spec fn listed(run: Finish?) -> [Finish] {
   if run is some(finish) { [finish] } else { [] }
 }

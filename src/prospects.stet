@@ -234,12 +234,7 @@ fn strike_of(orcas: Pod, pack: Pack, line: [Dash]) -> Strike? {
 // Every wave that the orcas could raise this turn, one at a time.
 pub fn strikes(orcas: Pod, pack: Pack) -> List<Strike> {
   proved require pod.are_apart(orcas)
-  claim every strike in result { pod.raises_only(orcas, strike.orders, pack, strike.wave) }
-  claim every orders: Orders {
-    every wave: Wave {
-      if pod.raises_only(orcas, orders, pack, wave) { result.any(strike => strike.wave == wave) }
-    }
-  }
+  claim are_all_strikes(orcas, pack, result)
 
   lines = Direction.all.flat_map(direction => lines_heading(orcas, pack, direction))
   prove every line in lines { is_line(orcas, pack, line) }
@@ -277,10 +272,15 @@ pub fn strikes(orcas: Pod, pack: Pack) -> List<Strike> {
 // the seal's move and the wave, so this goes by the ice that will be left.
 pub fn traps(game: Game) -> List<Square> {
   require game.to_move == :seal
+  claim every to: Square {
+    result.has(to)
+      == (seal.is_in_reach(game.pack, game.seal, to)
+        and pod.one_wave_can_sink(game.pod, game.thawed_pack(), to))
+  }
 
-  var left = copy game.pack
-  left.melt_west_of(game.thaw_line())
+  left = game.thawed_pack()
   threats = strikes(game.pod, left)
+  proof strikes_tell_danger(game.pod, left, threats)
   seal.destinations(game.pack, game.seal).filter(to => {
     left.has_ice(to) and threats.any(strike => strike.wave.forecast(left, to) is none)
   })

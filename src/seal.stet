@@ -1,5 +1,5 @@
 // Where the seal can go.
-import ./geometry { Square }
+import ./geometry { Square, steps_between }
 import ./ice { Pack }
 
 pub const stride = 2
@@ -10,7 +10,18 @@ pub type Move = go(Square) | drift
 
 pub type Refusal = too_far | no_footing | ridge_in_way | floe_stuck
 
+pub spec fn is_in_reach(pack: Pack, from: Square, to: Square) -> Bool {
+  (pack.has_ice(to) or to.is_ashore())
+    and (steps_between(from, to) <= 1 or any middle: Square {
+      steps_between(from, middle) == 1
+        and steps_between(middle, to) == 1
+        and pack.at(middle) != :ridge
+    })
+}
+
 pub fn refusal(pack: Pack, from: Square, to: Square) -> Refusal? {
+  claim (result is none) == is_in_reach(pack, from, to)
+
   distance = from.distance(to)
   if distance > stride { return :too_far }
   if not pack.has_ice(to) and not to.is_ashore() { return :no_footing }
@@ -23,5 +34,7 @@ pub fn refusal(pack: Pack, from: Square, to: Square) -> Refusal? {
 
 // Includes the square that the seal is on.
 pub fn destinations(pack: Pack, from: Square) -> List<Square> {
+  claim every to: Square { result.has(to) == is_in_reach(pack, from, to) }
+
   from.squares_within(stride).filter(to => refusal(pack, from, to) is none)
 }

@@ -1,5 +1,6 @@
 import ./sketch { pack_of, pod_at, square }
 import ./layout
+import ./skirmish
 
 fn small_game() -> Game {
   Game.new(pack_of(["", ".....#:##"]), pod_at("a1", "b1", "c1"), square("b6"))
@@ -149,4 +150,18 @@ test "the warning goes by the ice that the thaw will leave, and names no square 
   expect session.answer("map").has("Beware! The next wave could sink the seal at b3.")
   _ = session.answer("stay")
   expect session.answer("xy run w 2").last() == story.ending_line(:splash)
+}
+
+test "the printed warning names the squares that the search finds, or is left out" (seed: u64) {
+  position = skirmish.draw(seed)
+  deadly = skirmish.deadly_squares(position)
+  var session = Session.new(position, :seal)
+  lists = session.advance().filter_map(line => {
+    names = try line.strip_prefix("Beware! The next wave could sink the seal at ")
+    names.words()
+      .filter(word => word != "and")
+      .map(word => square(word.trim_suffix(",").trim_suffix(".")))
+  })
+
+  expect lists.size == min(deadly.size, 1) and lists.all(named => named == deadly)
 }

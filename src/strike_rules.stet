@@ -79,3 +79,20 @@ proof fn wave_comes_from_line(orcas: Pod, pack: Pack, orders: Orders, wave: Wave
     prove pod.runs_ended(orcas, orders).has(finish)
   }
 }
+
+pub spec fn are_all_strikes(orcas: Pod, pack: Pack, found: [Strike]) -> Bool {
+  (every strike in found { pod.raises_only(orcas, strike.orders, pack, strike.wave) })
+    and every orders: Orders {
+      every wave: Wave {
+        if pod.raises_only(orcas, orders, pack, wave) { found.any(strike => strike.wave == wave) }
+      }
+    }
+}
+
+pub proof fn strikes_tell_danger(orcas: Pod, pack: Pack, found: [Strike]) {
+  require are_all_strikes(orcas, pack, found)
+  claim every at: Square {
+    pod.one_wave_can_sink(orcas, pack, at)
+      == (pack.has_ice(at) and found.any(strike => strike.wave.sinks(pack, at)))
+  }
+}
