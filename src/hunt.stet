@@ -1,6 +1,6 @@
 // The computer as the orcas. It tries each wave and line-up against all the seal's replies.
 import random
-import ./game { Game }
+import ./game { Ending, Game }
 import ./geometry { Direction, Square }
 import ./pod {
   Order, Orders, all_breathe, full_breath, pod_size, run_speed, shortest_run, swim_range,
@@ -129,9 +129,22 @@ fn with_followers(game: Game, take orders: Orders, goal: Square, slack: Int) -> 
 }
 
 fn candidates(game: Game) -> Set<Orders> {
+  claim if pod.one_wave_can_sink(game.pod, game.pack, game.seal) {
+    any orders in result { is_sure_win(game, orders) }
+  }
+
   var found = Set.of([all_breathe])
-  attacks = strikes(game.pod, game.pack).map(strike => strike.orders) + long_runs(game)
-  for orders in attacks + line_ups(game) {
+  singles = strikes(game.pod, game.pack)
+  proof prospects.strikes_tell_danger(game.pod, game.pack, singles)
+  prove every strike in singles {
+    if strike.wave.sinks(game.pack, game.seal) { is_sure_win(game, strike.orders) }
+  }
+
+  plans = singles.map(strike => strike.orders) + long_runs(game) + line_ups(game)
+  prove every strike in singles { plans.has(strike.orders) }
+  for index, orders in plans {
+    invariant every done in plans[..index] { found.has(done) }
+
     found.add(orders)
     if orders.has(:breathe) {
       found.add(with_followers(game, orders, game.seal, close_enough))
@@ -140,6 +153,8 @@ fn candidates(game: Game) -> Set<Orders> {
 
   // With no line-up in reach, the pod gathers somewhere around the seal's way ahead.
   for direction in Direction.all {
+    invariant every strike in singles { found.has(strike.orders) }
+
     goal = game.seal.step(:east, seal.stride).step(direction, close_enough)
     found.add(with_followers(game, all_breathe, goal, 1))
   }
@@ -174,15 +189,35 @@ fn readiness(game: Game) -> Int {
   })
 }
 
+// A splash comes before any number of points, so no change to the values can cost the orcas a win.
+data Value { is_splash: Bool = false, points: Int }
+Value is Ordered
+
+spec fn is_sure_win(game: Game, orders: Orders) -> Bool {
+  any wave: waves.Wave {
+    pod.raises_only(game.pod, orders, game.pack, wave) and wave.sinks(game.pack, game.seal)
+  }
+}
+
+// How the chase would end if these orders were played.
+fn ending_after(game: Game, orders: Orders) -> Ending? {
+  var after = copy game
+  _ = after.move_orcas(orders) catch pod.Refusal(_) { return none }
+  after.ending()
+}
+
 // Returns none if the orders are refused.
-fn value(game: Game, orders: Orders, routes: Routes) -> Int? {
+fn value(game: Game, orders: Orders, routes: Routes) -> Value? {
+  claim (result is not none) == pod.are_legal(game.pod, orders, game.pack)
+  claim if result?.is_splash == true { ending_after(game, orders) == :splash }
+  claim if is_sure_win(game, orders) { result?.is_splash == true }
   claim result is none or pod.is_within_breath(game.pod, orders)
 
   var after = copy game
   impacts = after.move_orcas(orders) catch pod.Refusal(_) { return none }
   match after.ending() {
-    some(:splash) => splash_value
-    some(:shore) => -2 * splash_value
+    some(:splash) => Value { is_splash: true, points: 0 }
+    some(:shore) => Value { points: -2 * splash_value }
     none => {
       // Routes are slow to work out, and many waves leave the ice as it was.
       threat = if impacts.is_empty() or after.pack == game.pack {
@@ -193,10 +228,12 @@ fn value(game: Game, orders: Orders, routes: Routes) -> Int? {
 
       // The orcas lose patience as the rounds go by, so that they don't just hold the seal at bay.
       height = impacts.sum(impact => impact.wave.height_at(game.pack, game.seal))
-      threat
+      points = threat
         + readiness(after)
         + impacts.sum(impact => impact.cracked_lines + impact.flattened_ridges) * crack_value
         + height * (wave_value + game.round / 2)
+
+      Value { points }
     }
   }
 }
@@ -204,12 +241,23 @@ fn value(game: Game, orders: Orders, routes: Routes) -> Int? {
 pub fn plan(game: Game) -> Orders {
   require game.ending() is none and game.to_move == :orcas
   claim pod.is_within_breath(game.pod, result)
+  claim pod.are_legal(game.pod, result, game.pack)
+  claim if pod.one_wave_can_sink(game.pod, game.pack, game.seal) {
+    ending_after(game, result) == :splash
+  }
 
   routes = Routes.new(game.pack)
   var rng = random.new(game.round)
-  var best = all_breathe, highest = Int.min_value()
-  for orders in candidates(game) {
-    score = (value(game, orders, routes) else continue) + rng.below(whim)
+  var best = all_breathe, highest = Value { points: Int.min_value() }
+  choices = candidates(game)
+  for orders in choices {
+    invariant pod.are_legal(game.pod, best, game.pack)
+    invariant if highest.is_splash { ending_after(game, best) == :splash }
+    invariant highest.is_splash
+      or every tried in choices { _rest.has(tried) or not is_sure_win(game, tried) }
+
+    var score = value(game, orders, routes) else continue
+    score.points += rng.below(whim)
     if score > highest {
       best = orders
       highest = score
