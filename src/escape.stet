@@ -1,20 +1,43 @@
 // The computer as the seal. It weighs each move against every wave that could come next.
 import ./game { Game }
 import ./geometry { sea_columns }
+import ./pod
 import ./prospects { Routes, exposure, strikes }
 import ./seal { Move }
 
 // What the seal minds, where 10 is one more turn on the way to the shore.
 const turn_cost = 10
 const exposure_cost = 2
-const splash_cost = 10_000
 
-fn move_cost(game: Game, move: Move, routes: Routes) -> Int? {
+// Danger comes before any number of points, so no change to the costs can lead the seal into it.
+data Cost { is_thawed: Bool = false, splashes: Size = 0, points: Int = 0 }
+Cost is Ordered
+
+// Returns none if the move is refused.
+fn after_move(game: Game, move: Move) -> Game? {
+  claim if move is :go(to) {
+    (result is not none) == seal.is_in_reach(game.pack, game.seal, to)
+  }
+
   var after = copy game
   after.move_seal(move) catch seal.Refusal(_) { return none }
-  if after.ending() is some(ending) {
-    return if ending == :shore { 0 } else { 10 * splash_cost }
-  }
+  after
+}
+
+spec fn is_safe_move(game: Game, move: Move) -> Bool {
+  after_move(game, move) is some(after)
+    and after.ending() != :splash
+    and not pod.one_wave_can_sink(after.pod, after.pack, after.seal)
+}
+
+spec fn Cost.is_safe(self) -> Bool { not @is_thawed and @splashes == 0 }
+
+fn move_cost(game: Game, move: Move, routes: Routes) -> Cost? {
+  claim (result is some(cost) and cost.is_safe()) == is_safe_move(game, move)
+  claim (result is none) == (after_move(game, move) is none)
+
+  after = try after_move(game, move)
+  if after.ending() is some(ending) { return Cost { is_thawed: ending == :splash } }
 
   // A drift counts as progress even if it ends in a jam, or the seal would never make it.
   turns = if move == :drift {
@@ -23,18 +46,36 @@ fn move_cost(game: Game, move: Move, routes: Routes) -> Int? {
     routes.turns_from(after.seal)
   }
 
-  splashes = strikes(after.pod, after.pack)
-    .count(strike => strike.wave.forecast(after.pack, after.seal) is none)
-
-  splashes * splash_cost + turns * turn_cost + exposure(after.pack, after.seal) * exposure_cost
+  threats = strikes(after.pod, after.pack)
+  proof prospects.strikes_tell_danger(after.pod, after.pack, threats)
+  Cost {
+    splashes: threats.count(strike => strike.wave.forecast(after.pack, after.seal) is none),
+    points: turns * turn_cost + exposure(after.pack, after.seal) * exposure_cost,
+  }
 }
 
 pub fn plan(game: Game) -> Move {
   require game.ending() is none and game.to_move == :seal
+  claim after_move(game, result) is not none
+  claim every move: Move {
+    if is_safe_move(game, move) { is_safe_move(game, result) }
+  }
 
   routes = Routes.new(game.pack)
-  var best = Move.go(game.seal), lowest = Int.max_value()
-  for move in [Move.drift] + game.seal.squares_within(seal.stride).map(to => Move.go(to)) {
+  moves = [Move.drift] + game.seal.squares_within(seal.stride).map(to => Move.go(to))
+  prove every move: Move {
+    if after_move(game, move) is not none { moves.has(move) }
+  }
+
+  var best = Move.go(game.seal), lowest = Cost { is_thawed: true, points: Int.max_value() }
+  for index, move in moves {
+    invariant best == :go(game.seal) or after_move(game, best) is not none
+    invariant if lowest.is_safe() {
+      is_safe_move(game, best)
+    } else {
+      every tried in moves[..index] { not is_safe_move(game, tried) }
+    }
+
     if move_cost(game, move, routes) is some(price) and price < lowest {
       best = move
       lowest = price

@@ -1,7 +1,6 @@
 import ./layout
 import ./plain_turns { Chase }
 import ./sketch { pack_of, pod_at, square }
-import ./pod
 import ./skirmish
 
 fn seal_turn(rows: [Str], orcas: pod.Pod, seal_at: Str) -> Game {
