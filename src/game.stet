@@ -52,6 +52,7 @@ pub fn Game.move_orcas(edit self, orders: Orders) -> List<Impact> {
   require @ending() is none and @to_move == :orcas
   claim succeeds == pod.are_legal(old @pod, orders, old @pack)
   claim if fails { identical(self, old self) }
+  claim if succeeds { @to_move == :seal and @round == old @round }
   claim if succeeds { pod.is_within_breath(old @pod, orders) }
   claim if succeeds { pod.all_pay_their_way(old @pod, orders, @pod) }
   claim @pack.squares.size <= (old @pack).squares.size
@@ -108,6 +109,7 @@ pub fn Game.move_seal(edit self, move: seal.Move) {
   require @ending() is none and @to_move == :seal
   claim if fails { identical(self, old self) }
   claim if succeeds and @ending() is none { @round == old @round + 1 }
+  claim if succeeds { @to_move == :orcas }
   claim @pod == old @pod
   claim if move is :go(to) { succeeds == seal.is_in_reach(old @pack, old @seal, to) }
   claim if succeeds and move is :go(to) {
@@ -119,6 +121,10 @@ pub fn Game.move_seal(edit self, move: seal.Move) {
   claim @pack.squares.size <= (old @pack).squares.size
   claim if old @round <= 30 {
     every kind: ice.Ice { @pack.amount(kind) == (old @pack).amount(kind) }
+  }
+
+  claim if succeeds {
+    every square, _ in @pack.squares { square.column >= 2 * (old @round - 30) }
   }
 
   match move {

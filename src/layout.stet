@@ -94,7 +94,7 @@ fn add_trail(edit pack: Pack, edit rng: Rng, start: Plot) {
 
 fn orca_in_row(row: Int) -> Orca { Orca { at: Square { column: 0, row } } }
 
-pub fn new_game(seed: u64) -> Game {
+pub fn new_game(seed: u64) -> Game uses nothing {
   var rng = random.new(seed), pack = Pack.new()
   home = Plot { corner: seal_start.step(:west, 2).step(:north, 2), width: 7, height: 5 }
   home.add_floe(edit pack, edit rng)

@@ -85,7 +85,7 @@ fn Session.prompt(self) -> List<Text> {
 fn map_of(game: Game) -> List<Text> { [""] + chart.draw(game) }
 
 // Plays the computer's turns, and shows the game as it stands when a person is next needed.
-pub fn Session.advance(edit self) -> List<Text> {
+pub fn Session.advance(edit self) -> List<Text> uses nothing {
   var lines = List<Text>()
   while @game.ending() is none and not is_human(@players, @game.to_move) {
     if @players == :neither and @game.to_move == :seal { lines.append(map_of(@game)) }
@@ -108,6 +108,11 @@ fn Session.preview(self, line: Str) -> List<Text> {
 }
 
 fn Session.obey(edit self, line: Str) -> List<Text> {
+  claim if fails { identical(self, old self) }
+  claim if line.starts_with("try ") or line is "" | "map" | "help" | "?" | "hint" {
+    identical(self, old self)
+  }
+
   if line.strip_prefix("try ") is some(move) { return @preview(move.trim()) }
   match line {
     "" | "map" => map_of(@game) + @prompt()
@@ -122,8 +127,9 @@ fn Session.obey(edit self, line: Str) -> List<Text> {
   }
 }
 
-pub fn Session.answer(edit self, line: Str) -> List<Text> {
+pub fn Session.answer(edit self, line: Str) -> List<Text> uses nothing {
   require not @is_over()
+  claim if Session.obey failed _ { identical(self, old self) }
 
   @obey(line.trim().lower_ascii()) catch e {
     reason: Text = match e {
