@@ -66,6 +66,12 @@ test "a later wave doesn't push ice under a seal that has splashed" {
   expect impacts.size == 1 and game.seal == square("b6") and game.ending() == :splash
 }
 
+test "no wave strikes after one has washed the seal ashore" {
+  var game = Game.new(pack_of(["#"], 40), pod_at("a36", "b36", "m20"), square("a40"))
+  impacts = game.move_orcas([:run(:east, 3), :run(:east, 3), :run(:west, 2)])
+  expect impacts.size == 1 and game.ending() == :shore
+}
+
 test "from round 31, the thaw takes two columns a round, and a seal that lingers" {
   var game = Game.new(pack_of(["######"]), pod_at("m1", "m2", "m3"), square("a4"))
   while game.ending() is none {

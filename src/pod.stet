@@ -76,6 +76,8 @@ pub fn Orca.obstacle(self, order: Order, pack: Pack) -> Obstacle? {
 
 // What an orca does if it's given no order.
 pub fn Orca.default_order(self, pack: Pack) -> Order {
+  claim result == if end_of(self, :carry_on, pack) is none { :breathe } else { :carry_on }
+
   if @obstacle(:carry_on, pack) is none { :carry_on } else { :breathe }
 }
 

@@ -15,6 +15,18 @@ test "a wave's work is told, and a splash ends the session" {
   expect session.is_over()
 }
 
+test "a run that takes all the breath finishes unasked, and all of its wave's work is told" {
+  pack = pack_of([".......^:#", ".......^:#", "..........", ".......#.#", "", "#"])
+  var session = Session.new(Game.new(pack, pod_at("b1", "c1", "m1"), square("f1")), :both)
+  _ = session.answer("xy run e 6")
+  _ = session.answer("stay")
+  expect session.answer("z run e 2")[..3].join("\n") == """
+    X finishes its long run, Y finishes its long run and Z runs 2 east.
+    Z sends a wave of height 1 east. It does no harm.
+    X and Y send a wave of height 4 east. It cracks 1 weak line, flattens 2 ridges and pushes 4 floes.
+    """
+}
+
 test "the sides take turns" {
   var session = Session.new(small_game(), :both)
   expect session.answer("wait").any(line => line.starts_with("Round 1. Seal?"))
