@@ -64,12 +64,6 @@ pub fn Square.squares_within(self, steps: Int) -> List<Square> {
 
   var squares = List<Square>()
   for east in -steps..=steps {
-    invariant every square: Square {
-      if steps_between(self, square) <= steps and square.column < @column + east {
-        squares.has(square)
-      }
-    }
-
     left = steps - east.abs()
     for south in -left..=left {
       invariant every square: Square {

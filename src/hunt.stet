@@ -141,7 +141,6 @@ fn candidates(game: Game) -> Set<Orders> {
   }
 
   plans = singles.map(strike => strike.orders) + long_runs(game) + line_ups(game)
-  prove every strike in singles { plans.has(strike.orders) }
   for index, orders in plans {
     invariant every done in plans[..index] { found.has(done) }
 
@@ -251,7 +250,6 @@ pub fn plan(game: Game) -> Orders {
   var best = all_breathe, highest = Value { points: Int.min_value() }
   choices = candidates(game)
   for orders in choices {
-    invariant pod.are_legal(game.pod, best, game.pack)
     invariant if highest.is_splash { ending_after(game, best) == :splash }
     invariant highest.is_splash
       or every tried in choices { _rest.has(tried) or not is_sure_win(game, tried) }

@@ -111,12 +111,6 @@ proof fn closed_lines_are_whole(pack: Pack, part: [Square]) {
   }
 
   claim pack.has_whole_lines(part)
-
-  prove every one: Square {
-    every other: Square {
-      pack.are_weakly_joined(one, other) == pack.are_weakly_joined(other, one)
-    }
-  }
 }
 
 // `line` is all of the weak line through `start`, and no more.

@@ -39,10 +39,7 @@ fn dashes(orcas: Pod, pack: Pack, direction: Direction) -> List<Dash> {
       }
     }
 
-    spec earlier = found
     for tried, order in orders {
-      invariant every dash in found { is_dash(orcas, pack, dash) }
-      invariant every dash in earlier { found.has(dash) }
       invariant every dash: Dash {
         if is_dash(orcas, pack, dash) and dash.orca == index and orders[..tried].has(dash.order) {
           found.has(dash)
@@ -68,7 +65,6 @@ fn lines_from(first: Dash, others: [Dash]) -> List<List<Dash>> {
 
   var lines: List<List<Dash>> = [[first]]
   for index, next in others {
-    invariant every line in lines { goes_on_from(line, first, others) }
     invariant every line: List<Dash> {
       if goes_on_from(line, first, others) and (line.size == 1 or others[..index].has(line[1])) {
         lines.has(line)
@@ -81,8 +77,6 @@ fn lines_from(first: Dash, others: [Dash]) -> List<List<Dash>> {
       if goes_on_from(line, first, others) and line.size > 1 and line[1] == next {
         rests.has(line[1..]) and line == [first] + line[1..]
       }
-    } by {
-      prove goes_on_from(line[1..], next, others)
     }
 
     lines.append(rests.map(rest => [first] + rest))
@@ -111,6 +105,8 @@ fn make_way(orcas: Pod, pack: Pack, orders: Orders) -> Orders? {
   if orders[in_way] != :breathe { return none }
 
   places = square.squares_within(swim_range).sorted_by(to => to.distance(square))
+
+  // Wherever legal orders would take the orca, even by a run, it can swim there.
   prove every goal: Orders {
     if is_way_out(orcas, pack, orders, goal) {
       end_of(orcas[in_way], goal[in_way], pack) is some(to)
@@ -119,21 +115,9 @@ fn make_way(orcas: Pod, pack: Pack, orders: Orders) -> Orders? {
     }
   }
 
-  for index, to in places {
-    invariant every goal: Orders {
-      if is_way_out(orcas, pack, orders, goal) {
-        every tried in places[..index] { end_of(orcas[in_way], goal[in_way], pack) != tried }
-      }
-    }
-
+  for to in places {
     var moved = orders
     moved[in_way] = :swim(to)
-    prove every goal: Orders {
-      if is_way_out(orcas, pack, orders, goal) and end_of(orcas[in_way], goal[in_way], pack) == to {
-        is_way_out(orcas, pack, moved, goal)
-      }
-    }
-
     if make_way(orcas, pack, moved) is some(legal) { return legal }
   }
 
@@ -145,12 +129,6 @@ fn by_level_and_lane(all: [Dash], direction: Direction) -> List<Dash> {
   claim every dash in result { all.has(dash) }
 
   levels = all.group_by(dash => dash.finish.at.along(direction))
-  prove every dash in all {
-    any _, level in levels { level.has(dash) }
-  } by {
-    prove levels[dash.finish.at.along(direction)].has(dash)
-  }
-
   var sorted = List<Dash>()
   for _, level in levels {
     invariant every key, done in levels {
@@ -184,10 +162,6 @@ fn lines_heading(orcas: Pod, pack: Pack, direction: Direction) -> List<List<Dash
     any first in firsts { goes_on_from(line, first, all) }
   }
 
-  prove every line in lines {
-    every dash in line { all.has(dash) }
-  }
-
   lines
 }
 
@@ -214,12 +188,6 @@ fn strike_of(orcas: Pod, pack: Pack, line: [Dash]) -> Strike? {
     runs[dash.orca] = dash.order
   }
 
-  prove every goal: Orders {
-    if pod.are_legal(orcas, goal, pack) and is_ordered(line, goal) {
-      is_way_out(orcas, pack, runs, goal)
-    }
-  }
-
   orders = try make_way(orcas, pack, runs)
   finishes = line.map(dash => dash.finish)
   proof waves.lanes_in_order(finishes)
@@ -237,14 +205,12 @@ pub fn strikes(orcas: Pod, pack: Pack) -> List<Strike> {
   claim are_all_strikes(orcas, pack, result)
 
   lines = Direction.all.flat_map(direction => lines_heading(orcas, pack, direction))
-  prove every line in lines { is_line(orcas, pack, line) }
   prove every line: List<Dash> {
     if is_line(orcas, pack, line) { lines.has(line) }
   }
 
   var found = List<Strike>()
   for index, line in lines {
-    invariant every strike in found { pod.raises_only(orcas, strike.orders, pack, strike.wave) }
     invariant every done in lines[..index] {
       every goal: Orders {
         if pod.are_legal(orcas, goal, pack) and is_ordered(done, goal) {

@@ -35,15 +35,6 @@ proof fn line_has_each_orca_once(orcas: Pod, pack: Pack, line: [Dash]) {
   }
 
   waves.lanes_in_order(line.map(dash => dash.finish))
-  prove every lane, dash in line {
-    dash.finish.direction == line[0].finish.direction
-      and geometry.lies_ahead(
-        dash.finish.at,
-        line[0].finish.at,
-        dash.finish.direction.across(),
-        lane,
-      )
-  }
 }
 
 spec fn is_ordered(line: [Dash], orders: Orders) -> Bool {
@@ -73,11 +64,7 @@ proof fn wave_comes_from_line(orcas: Pod, pack: Pack, orders: Orders, wave: Wave
   claim is_line(orcas, pack, line) and is_ordered(line, orders)
   claim line.map(dash => dash.finish) == wave.finishes
 
-  prove every finish in wave.finishes {
-    is_dash(orcas, pack, dash_behind(orcas, orders, finish))
-  } by {
-    prove pod.runs_ended(orcas, orders).has(finish)
-  }
+  prove every finish in wave.finishes { is_dash(orcas, pack, dash_behind(orcas, orders, finish)) }
 }
 
 pub spec fn are_all_strikes(orcas: Pod, pack: Pack, found: [Strike]) -> Bool {

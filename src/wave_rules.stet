@@ -68,7 +68,6 @@ proof fn sorting_lines_up(sorted: [Finish], line: [Finish]) {
   require sorted.strictly_sorted(comes_before), is_line(line), are_same_runs(sorted, line)
   claim sorted == line
 
-  lanes_in_order(line)
   same_members_sorted(sorted, line, comes_before)
 }
 
@@ -135,14 +134,7 @@ pub spec fn Wave.sinks(self, pack: Pack, seal: Square) -> Bool {
   if pack.has_ice(landing) { @breaks(pack, landing) } else { not landing.is_ashore() }
 }
 
-proof fn same_ridges(one: Pack, other: Pack, last: Square, direction: Direction, count: Int) {
-  require every square: Square { (one.at(square) == :ridge) == (other.at(square) == :ridge) }
-  claim ridges_up_to(one, last, direction, count) == ridges_up_to(other, last, direction, count)
-}
-
 proof fn cracks_leave_heights(wave: Wave, before: Pack, after: Pack) {
   require ice.is_cracked_from(after, before)
-  claim every square: Square { wave.crest(after, square) == wave.crest(before, square) } by {
-    same_ridges(before, after, square, wave.direction(), wave.distance_to(square))
-  }
+  claim every square: Square { wave.crest(after, square) == wave.crest(before, square) }
 }

@@ -86,10 +86,6 @@ pub fn Wave.squares(self) -> List<Square> {
 
   var squares = List<Square>()
   for ahead in 1..=reach {
-    invariant every square: Square {
-      if @covers(square) and @distance_to(square) < ahead { squares.has(square) }
-    }
-
     for lane in -1..=@finishes.size {
       invariant every square: Square {
         if @covers(square) and (@distance_to(square), @lane_of(square)) < (ahead, lane) {
