@@ -43,27 +43,58 @@ SPLASH! The seal is in the water, and the orcas have won.
 ```
 
 ## What's proved
-- A wave is made only of runs that ended side by side, facing the same way, and each run goes into
-  exactly one wave. Only an orca that ends its run in a turn counts as finishing in it.
-- A crack only turns weak ice into water, and no turn of either side leaves more ice than before.
-- A push never lands two squares of ice on one, and neither makes, loses nor changes any ice.
-- No run is accepted that's longer than the orca's breath, and it costs its length. The computer
-  never plans such a run, because it keeps only plans that the rules accept.
-- A move or a set of orders that's refused leaves the game as it was.
-- Before the thaw, the seal's own move never puts it in the water. No chase lasts past round 50.
+**Orders and breath**
+- The orcas' orders are accepted just when the rules allow them, and so is a step or a leap of the
+  seal's. No two orcas ever share a square.
+- No run is accepted that's longer than the orca's breath. It costs its length, and the orca goes
+  exactly that far, over both turns of a long run, unless the run is broken off.
+- A line that's refused leaves the game as it was, and so do `try`, `hint`, `map` and `help`.
 
-These cover the calls that return. That the program never crashes isn't proved: its arithmetic and
-lookups are checked as it runs.
+**Waves**
+- A turn's waves are made of the runs that its orders finish. Runs share a wave only if they end
+  side by side, facing the same way, and such runs always do. Each run is in exactly one wave, and
+  each wave strikes unless the chase has ended. None strikes after that.
+- A wave's height is 1 for each short run in it, and 2 for each long one.
+- Whether a wave sinks the seal follows the rules in `help` on reach, shelter, sliding and cracks.
+
+**Ice**
+- A wave cracks just the weak lines that it reaches with a height of 2 or more, from end to end, and
+  the sea loses exactly that many squares.
+- No wave, and no turn of the orcas', makes any ice or loses any but weak ice. A ridge may become
+  flat. This counts the squares of each kind, and doesn't say where they end up.
+- Each one-square push leaves every piece of ice as it was, lands no two on one square, and neither
+  splits a floe nor joins two.
+- Before the thaw, the seal's own move loses no ice, and never puts it in the water. The thaw leaves
+  no ice behind its line, and no chase lasts past round 50.
+
+**The warning and the computer**
+- The squares that are worked out for "Beware!" are just those in the seal's reach where, after the
+  thaw, some legal orders that raise one wave would sink it.
+- The computer plans only legal turns, so never a run that's longer than an orca's breath.
+- If one wave can sink the seal, the orders that the computer plans do sink it.
+- If the seal has a move that's safe from one wave and the thaw, the computer plans such a move.
+- "One wave" means the only wave of its turn. Nothing is promised against two in one turn.
+
+Most of the claims' terms are in src/pod_rules.stet, src/wave_rules.stet and src/strike_rules.stet.
+They share with the code the size of the sea, and its tests of whether a square is ice, water or
+shore.
+
+## What's checked as it runs
+The proofs cover the calls that return. That the program never crashes or hangs isn't proved. Its
+arithmetic and lookups are checked as it runs, and so are whose turn it is, and that each orca stays
+at sea with a breath from 0 to 6.
 
 ## What's only tested
-- That orcas who do finish side by side get a single wave, and what a wave then does: its reach,
-  the shelter of ridges, the seal's slide, which lines crack and how far floes go.
-- That a pushed floe stays in one piece and apart from the others, and that the seal always has a
-  way to the shore.
-- That the computer's moves are legal in other ways, and sensible. Against itself, it gets the seal
-  ashore in about one game of three.
-- That "Beware!" names just the squares in reach where one wave could sink the seal, that the
-  computer's orcas never pass up such a wave, and that its seal avoids one if it safely can. These
-  are compared with a search of the orcas' legal turns, in close fights drawn at random. None of
-  them covers two waves in one turn.
-- The seeded seas, the map, the reading of lines, and that a seed replays a game.
+- Which ridges a wave flattens, which floes it pushes and how far, where a seal that survives ends
+  up, the order of separate waves, what breathing gives back, and when a drift is jammed. Single
+  waves and whole fights, drawn at random, are compared with a plain model that shares no logic with
+  the game: src/plain_waves.tests and src/plain_turns.tests.
+- That the warning's squares are the ones printed, and that the computer's plan is the one played or
+  hinted. The warning and both plans are also compared with a search of the orcas' turns, which is
+  played on the plain model.
+- That the seal always has a way to the shore.
+- That the computer's moves are sensible. Against itself, it gets the seal ashore in about one game
+  of three.
+- The seeded seas, the map, the reading of lines and the telling of each turn.
+- That a seed replays a game. The compiler does check that laying out a sea and answering a line use
+  no clock, outside chance or other input.
