@@ -109,6 +109,20 @@ fn warning_after(seed: u64, typed: Str) -> Text {
   lines.filter(line => line.starts_with("Beware!")).join("\n")
 }
 
+test "an orca with no order breathes, if another will lie where its long run would end" {
+  (typed, told) = each(
+    ("x run e 4, y swim d5 / stay / wait", "X breathes, Y breathes and Z breathes."),
+    ("x run e 4 / stay / y swim d5", "X breathes, Y swims to d5 and Z breathes."),
+    (
+      "x run e 4, y swim d5 / stay / y swim d3",
+      "X finishes its long run, Y swims to d3 and Z breathes.",
+    ),
+  )
+
+  (_, lines) = after_typing(7, "y swim e3 / stay / {typed}")
+  expect lines[0] == told
+}
+
 // Y and Z could both end a run on h7.
 const shared_finish = "xyz swim g3 h3 h4 / ee / xy run e 2, z breathe"
 
