@@ -76,6 +76,8 @@ fn parse_action(words: [Str], count: Size) -> List<Order> {
 
 // A line holds the whole pod's turn. An orca that isn't named gets its default order.
 pub fn parse_orders(line: Str, game: Game) -> Orders {
+  claim if line == "wait" { succeeds and pod.are_legal(game.pod, result, game.pack) }
+
   var orders = all_breathe
   for index, orca in game.pod { orders[index] = orca.default_order(game.pack) }
   if line == "wait" { return orders }

@@ -1,4 +1,7 @@
-import ./sketch { pack_of, pod_at, square }
+import random
+import ./plain_turns { Chase }
+import ./sketch { pack_of, pick, pod_at, square }
+import ./skirmish
 
 fn small_game() -> Game {
   Game.new(pack_of(["#"]), pod_at("c1", "d1", "e1"), square("a1"))
@@ -36,6 +39,38 @@ test "an orca on a long run carries on, unless it's named" {
   var game = small_game()
   _ = game.move_orcas(parse_orders("xy run e 5", game))
   expect parse_orders("y breathe", game) == [:carry_on, :breathe, :breathe]
+}
+
+fn is_legal(game: Game, orders: Orders) -> Bool {
+  var model = Chase.of(game)
+  model.move_orcas(orders) is not none
+}
+
+test "orcas with no order finish if they can, and never spoil a line" (seed: u64) {
+  var rng = random.new(seed)
+  game = skirmish.draw(seed)
+  for _ in 0..20 {
+    // Here `carry_on` stands for no order, since `orders_text` leaves that orca out of the line.
+    var given = all_breathe, one_way = all_breathe
+    for index, orca in game.pod {
+      swim = Order.swim(pick(edit rng, orca.at.squares_within(3).filter(at => at.is_at_sea())))
+      given[index] = pick(edit rng, [Order.carry_on, :carry_on, :carry_on, :breathe, swim])
+      one_way[index] = if given[index] == :carry_on and rng.chance(0.7) {
+        :breathe
+      } else {
+        given[index]
+      }
+    }
+
+    orders = parse_orders(orders_text(given), game)
+    if is_legal(game, one_way) { expect is_legal(game, orders) }
+    for index, order in orders {
+      if order == given[index] { continue }
+      var finishing = copy orders
+      finishing[index] = :carry_on
+      expect given[index] == :carry_on and order == :breathe and not is_legal(game, finishing)
+    }
+  }
 }
 
 test "a line that isn't a set of orders says what's wrong with it" {
