@@ -2,6 +2,7 @@
 
 ## Open questions about the spec
 - The warning "leaves out the thaw". Should it also ignore what the thaw does to the next wave? Here it doesn't, because rule 9 says "exactly": it goes by the ice that will be left when the orcas move. It never names a square that melts first.
+- The help says that an orca with no order "finishes its long run if it can". Here it can't if another orca will end the turn on the run's last square, so it breathes and loses the run. Of two such runs to one square, X's finishes before Y's, and Y's before Z's. Should such a line be refused instead, and the help say so?
 
 ## Rules that must always hold
 1. Waves combine when, and only when, orcas finish their runs together, side by side, in the same direction.

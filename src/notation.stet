@@ -1,7 +1,7 @@
 // Reads and writes the lines in which players give their moves. Lines are in lower case by now.
 import ./game { Game }
 import ./geometry { Direction, Square, parse_square }
-import ./pod { Order, Orders, all_breathe, names, pod_size }
+import ./pod { Order, Orders, names, pod_size }
 import ./seal { Move }
 
 pub table Mistake | message: Str {
@@ -78,23 +78,20 @@ fn parse_action(words: [Str], count: Size) -> List<Order> {
 pub fn parse_orders(line: Str, game: Game) -> Orders {
   claim if line == "wait" { succeeds and pod.are_legal(game.pod, result, game.pack) }
 
-  var orders = all_breathe
-  for index, orca in game.pod { orders[index] = orca.default_order(game.pack) }
-  if line == "wait" { return orders }
+  var given: [Order?; pod_size] = [none, none, none]
+  if line == "wait" { return pod.with_defaults(game.pod, given, game.pack) }
 
-  var is_named = [false; pod_size]
   for clause in line.split(',') {
     words = clause.words().list()
     orcas = parse_orcas(words.first() else fail Mistake.not_an_order)
     for position, order in parse_action(words[1..], orcas.size) {
       orca = orcas[position]
-      if is_named[orca] { fail Mistake.named_twice }
-      is_named[orca] = true
-      orders[orca] = order
+      if given[orca] is not none { fail Mistake.named_twice }
+      given[orca] = order
     }
   }
 
-  orders
+  pod.with_defaults(game.pod, given, game.pack)
 }
 
 pub fn orders_text(orders: Orders) -> Text {

@@ -1,5 +1,6 @@
 import random
 import ./plain_turns { Chase }
+import ./pod { all_breathe }
 import ./sketch { pack_of, pick, pod_at, square }
 import ./skirmish
 

@@ -74,13 +74,6 @@ pub fn Orca.obstacle(self, order: Order, pack: Pack) -> Obstacle? {
   }
 }
 
-// What an orca does if it's given no order.
-pub fn Orca.default_order(self, pack: Pack) -> Order {
-  claim result == if end_of(self, :carry_on, pack) is none { :breathe } else { :carry_on }
-
-  if @obstacle(:carry_on, pack) is none { :carry_on } else { :breathe }
-}
-
 // Where the order leaves the orca at the end of this turn.
 fn Orca.destination(self, order: Order) -> Square {
   match order {
@@ -124,6 +117,39 @@ pub fn refusal(pod: Pod, orders: Orders, pack: Pack) -> Refusal? {
   }
 
   none
+}
+
+// An orca with no order finishes its long run if it can, and otherwise breathes. That depends on
+// where the others end the turn, and if only one of two can finish, it's the first in the pod.
+pub fn with_defaults(pod: Pod, given: [Order?; pod_size], pack: Pack) -> Orders {
+  claim every i in 0..pod_size {
+    if given[i] is some(order) { result[i] == order } else { result[i] is :carry_on | :breathe }
+  }
+
+  // It gives up a long run only where finishing it would be against the rules.
+  claim every orders: Orders {
+    every i in 0..pod_size {
+      if given[i] is none
+          and orders[i] == :carry_on
+          and are_legal(pod, orders, pack)
+          and every other in 0..pod_size { other == i or orders[other] == result[other] } {
+        result[i] == :carry_on
+      }
+    }
+  }
+
+  defaults = [Order.carry_on, Order.breathe]
+  for x in defaults {
+    for y in defaults {
+      for z in defaults {
+        orders = [given[0] else x, given[1] else y, given[2] else z]
+        if refusal(pod, orders, pack) is none { return orders }
+      }
+    }
+  }
+
+  // The fault is in the orders that were given, and the player is told of it when they're played.
+  [given[0] else :breathe, given[1] else :breathe, given[2] else :breathe]
 }
 
 // Returns the end of the orca's run, if the order has it finish one this turn.

@@ -16,7 +16,7 @@ test "a run costs its length in breath, and a turn of breathing restores it all"
 test "a long run finishes a turn later, and can be joined by a short one" {
   var pod = pod_at("a1", "b4", "m1")
   expect heights(edit pod, [:run(:east, 5), :breathe, :breathe]) == []
-  expect pod[0].default_order(Pack.new()) == :carry_on
+  expect with_defaults(pod, [none, none, none], Pack.new())[0] == :carry_on
   expect heights(edit pod, [:carry_on, :run(:east, 2), :breathe]) == [3]
 }
 
@@ -29,9 +29,15 @@ test "runs that end side by side in different turns don't combine" {
 test "a long run is broken off by another order, or by ice that drifts into its way" {
   var pod = pod_at("a1", "b1", "c1")
   _ = heights(edit pod, [:run(:east, 6), :breathe, :breathe])
-  expect pod[0].default_order(pack_of([".....#"])) == :breathe
+  expect with_defaults(pod, [none, none, none], pack_of([".....#"]))[0] == :breathe
   expect heights(edit pod, [:swim(square("a7")), :breathe, :breathe]) == []
   expect pod[0] == Orca { at: square("a7"), breath: 0 }
+}
+
+test "of two long runs that would end on one square, the first orca's finishes" {
+  var pod = pod_at("a1", "a9", "m1")
+  _ = heights(edit pod, [:run(:east, 4), :run(:west, 4), :breathe])
+  expect with_defaults(pod, [none, none, none], Pack.new()) == [:carry_on, :breathe, :breathe]
 }
 
 test "an orca can swim under ice, but can't breathe there" {
