@@ -49,6 +49,13 @@ test "a refused line says why, and costs nothing" {
   expect session.game == small_game()
 }
 
+test "a line of more than two steps is refused, even if it ends in the seal's reach" {
+  var session = Session.new(layout.new_game(7), :both)
+  _ = session.answer("wait")
+  expect session.answer(each("new", "news", "eeew", "east west east"))
+    == ["No. The seal can go only two steps in a turn."]
+}
+
 test "the computer takes the side that nobody plays" {
   (players, question) = each((Players.seal, "Seal?"), (Players.orcas, "Orcas?"))
   var session = Session.new(layout.new_game(1), players)
