@@ -1,5 +1,7 @@
 import ./sketch { pack_of, pod_at, square }
+import ./geometry { Direction }
 import ./layout
+import ./plain_waves
 import ./skirmish
 
 fn small_game() -> Game {
@@ -54,6 +56,25 @@ test "a line of more than two steps is refused, even if it ends in the seal's re
   _ = session.answer("wait")
   expect session.answer(each("new", "news", "eeew", "east west east"))
     == ["No. The seal can go only two steps in a turn."]
+}
+
+test "on level ice, steps are taken just when there are one or two, however they're spelled" (
+  first: Direction,
+  rest: List<Direction>,
+) {
+  steps = [first] + rest
+  start = game.seal_to_move(pack_of(["#####"; 5]), pod_at("m1", "m2", "m3"), square("c3"))
+  var session = Session.new(start, :both), to = start.seal
+  for direction in steps { to = plain_waves.ahead(to, direction) }
+
+  words = steps.map(step => step.name)
+  initials = words.map(word => word[..1])
+  _ = session.answer(each(initials.join(""), initials.join(" "), words.join(" ")))
+  if steps.size <= 2 {
+    expect session.game.seal == to and session.game.to_move == :orcas
+  } else {
+    expect session.game == start
+  }
 }
 
 test "the computer takes the side that nobody plays" {
