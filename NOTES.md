@@ -25,6 +25,7 @@ These are beyond the rules in src/help.txt, which the game prints.
 - The floe that a wave comes to last is pushed first. Of two that it comes to together, that's the one to the south or the east. A floe that's nudged still gets its own push.
 - Separate waves in one turn strike in the order north, east, south, west, and stop once the chase has ended. Of two that face the same way, the rear one goes first, or if they're level, the one to the north or the west.
 - A pushed or drifting floe nudges any floe that it would touch, so fragments never join. If any of them would leave the sea, none moves.
+- The seal's one or two steps only name a square, so `ne` and `en` are the same move, and it takes whichever way has no ridge.
 - The edges of the sea, other than the shore, stop a sliding seal.
 - Swimming costs no breath. A long run is paid for when it starts, and nothing is given back if another order or drifting ice breaks it off.
 - Orcas dive past each other, but two can't end a turn on one square. They don't block the seal or the ice.

@@ -32,6 +32,7 @@ pub fn parse_move(line: Str, from: Square) -> Move {
   var steps = List<Direction>()
   for word in line.words() { steps.append(parse_steps(word)) }
   if steps.is_empty() { fail Mistake.not_a_move }
+  if steps.size > seal.stride { fail seal.Refusal.too_far }
 
   var to = from
   for direction in steps { to = to.step(direction) }
