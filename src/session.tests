@@ -29,6 +29,13 @@ test "a run that takes all the breath finishes unasked, and all of its wave's wo
     """
 }
 
+test "an orca under the ice can't get air, even if it has all its breath" {
+  position = game.seal_to_move(pack_of(["#"]), pod_at("a2", "m2", "m3"), square("a1"))
+  var session = Session.new(position, :both)
+  _ = session.answer("drift")
+  expect session.answer("wait")[0] == "X can't get air, Y breathes and Z breathes."
+}
+
 test "the sides take turns" {
   var session = Session.new(small_game(), :both)
   expect session.answer("wait").any(line => line.starts_with("Round 1. Seal?"))
