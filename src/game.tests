@@ -95,7 +95,7 @@ fn draw_order(edit rng: Rng, orca: pod.Orca, heading: Direction, goal: Square) -
   }
 }
 
-fn draw_orders(edit rng: Rng, game: Game) -> Orders {
+pub fn draw_orders(edit rng: Rng, game: Game) -> Orders {
   leader = pick(edit rng, game.pod).at
   heading = Direction.all.max_by(way => game.seal.along(way) - leader.along(way))
     else panic("there are four directions")

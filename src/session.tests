@@ -1,6 +1,8 @@
+import random
 import ./sketch { pack_of, pod_at, square }
 import ./geometry { Direction }
 import ./layout
+import ./plain_turns { Chase }
 import ./plain_waves
 import ./skirmish
 
@@ -34,6 +36,33 @@ test "an orca under the ice can't get air, even if it has all its breath" {
   var session = Session.new(position, :both)
   _ = session.answer("drift")
   expect session.answer("wait")[0] == "X can't get air, Y breathes and Z breathes."
+}
+
+fn deed_told(before: Chase, index: Int, order: pod.Order) -> Text {
+  match order {
+    :breathe => if before.sea.ice.has(before.pod[index].at) { "can't get air" } else { "breathes" }
+    :swim(to) => "swims to {to.name()}"
+    :run(direction, length) if length <= 3 => "runs {length} {direction.name}"
+    :run(direction, length) => "starts a long run {length} {direction.name}"
+    :carry_on => "finishes its long run"
+  }
+}
+
+test "the orcas' turn is told as it went in the plain model" (seed: u64) {
+  var rng = random.new(seed), start = skirmish.draw(seed)
+  start.move_seal(:go(start.seal))
+  if start.ending() is not none { return }
+
+  before = Chase.of(start)
+  for _ in 0..50 {
+    orders = game.draw_orders(edit rng, start)
+    var model = copy before, played = copy start
+    if model.move_orcas(orders) is none { continue }
+
+    lines = play_orders(edit played, orders)
+    deeds = [0, 1, 2].map(index => deed_told(before, index, orders[index]))
+    expect lines[0] == "X {deeds[0]}, Y {deeds[1]} and Z {deeds[2]}."
+  }
 }
 
 test "the sides take turns" {
