@@ -28,8 +28,9 @@ pub fn Session.new(take game: Game, players: Players) -> Session { Session { gam
 pub fn Session.is_over(self) -> Bool { @has_quit or @game.ending() is not none }
 
 fn play_orders(edit game: Game, orders: Orders) -> List<Text> {
+  pack = game.pack
   impacts = game.move_orcas(orders)
-  story.orca_turn(orders, game.pod, impacts)
+  story.orca_turn(orders, pack, game.pod, impacts)
 }
 
 fn play_move(edit game: Game, move: Move) -> List<Text> {

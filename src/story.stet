@@ -1,6 +1,7 @@
 // Puts what happened, and why a move was refused, into words.
 import ./game { Ending }
 import ./geometry { Square }
+import ./ice { Pack }
 import ./pod { Orders, Pod, names }
 import ./seal
 import ./waves { Impact }
@@ -42,12 +43,12 @@ fn wave_line(impact: Impact, orcas: Pod) -> Text {
   "{listed(makers)} {verb} a wave of height {wave.height()} {wave.direction().name}. It {listed(effects)}."
 }
 
-// `orcas` is the pod after its turn.
-pub fn orca_turn(orders: Orders, orcas: Pod, impacts: [Impact]) -> List<Text> {
+// `pack` is the ice before the waves, and `orcas` is the pod after its turn.
+pub fn orca_turn(orders: Orders, pack: Pack, orcas: Pod, impacts: [Impact]) -> List<Text> {
   var deeds = List<Text>()
   for index, order in orders {
     deed = match order {
-      :breathe => if orcas[index].breath == pod.full_breath { "breathes" } else { "can't get air" }
+      :breathe => if pack.has_ice(orcas[index].at) { "can't get air" } else { "breathes" }
       :swim(to) => "swims to {to.name()}"
       :run(direction, length) => {
         verb = if orcas[index].charge is none { "runs" } else { "starts a long run" }
