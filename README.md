@@ -48,6 +48,9 @@ SPLASH! The seal is in the water, and the orcas have won.
   seal's. No two orcas ever share a square.
 - No run is accepted that's longer than the orca's breath. It costs its length, and the orca goes
   exactly that far, over both turns of a long run, unless the run is broken off.
+- An orca that stops to breathe gets all its breath back, or none if it's under the ice.
+- An orca with no order gives up its long run only if finishing it would make the turn illegal, and
+  `wait` is always a legal turn for the orcas.
 - A line that's refused leaves the game as it was, and so do `try`, `hint`, `map` and `help`.
 
 **Waves**
@@ -56,6 +59,7 @@ SPLASH! The seal is in the water, and the orcas have won.
   each wave strikes unless the chase has ended. None strikes after that.
 - A wave's height is 1 for each short run in it, and 2 for each long one.
 - Whether a wave sinks the seal follows the rules in `help` on reach, shelter, sliding and cracks.
+  The orcas' turn ends with the seal and the ice as its last wave left them.
 
 **Ice**
 - A wave cracks just the weak lines that it reaches with a height of 2 or more, from end to end, and
@@ -63,7 +67,9 @@ SPLASH! The seal is in the water, and the orcas have won.
 - No wave, and no turn of the orcas', makes any ice or loses any but weak ice. A ridge may become
   flat. This counts the squares of each kind, and doesn't say where they end up.
 - Each one-square push leaves every piece of ice as it was, lands no two on one square, and neither
-  splits a floe nor joins two.
+  splits a floe nor joins two. It's jammed only if some ice lies against that edge of the sea.
+- A drift takes the seal one square east, and never ashore. It's refused only if some ice lies
+  against the shore.
 - Before the thaw, the seal's own move loses no ice, and never puts it in the water. The thaw leaves
   no ice behind its line, and no chase lasts past round 50.
 
@@ -76,8 +82,8 @@ SPLASH! The seal is in the water, and the orcas have won.
 - "One wave" means the only wave of its turn. Nothing is promised against two in one turn.
 
 Most of the claims' terms are in src/pod_rules.stet, src/wave_rules.stet and src/strike_rules.stet.
-They share with the code the size of the sea, and its tests of whether a square is ice, water or
-shore.
+They share with the code the size of the sea, its tests of whether a square is ice, water or shore
+and of how the chase has ended, and its helpers for the next square in a direction.
 
 ## What's checked as it runs
 The proofs cover the calls that return. That the program never crashes or hangs isn't proved. Its
@@ -86,9 +92,10 @@ at sea with a breath from 0 to 6.
 
 ## What's only tested
 - Which ridges a wave flattens, which floes it pushes and how far, where a seal that survives ends
-  up, the order of separate waves, what breathing gives back, and when a drift is jammed. Single
-  waves and whole fights, drawn at random, are compared with a plain model that shares no logic with
-  the game: src/plain_waves.tests and src/plain_turns.tests.
+  up, and just when ice is jammed. So are the order of separate waves, and that each finds the ice
+  and the seal as the one before left them. Single waves and whole fights, drawn at random, are
+  compared with a plain model that shares no logic with the game: src/plain_waves.tests and
+  src/plain_turns.tests.
 - That the warning's squares are the ones printed, and that the computer's plan is the one played or
   hinted. The warning and both plans are also compared with a search of the orcas' turns, which is
   played on the plain model.

@@ -1,5 +1,5 @@
 // The state of a chase, and the two kinds of turn that change it.
-import ./geometry { Square }
+import ./geometry { Square, lies_ahead }
 import ./ice { Pack }
 import ./pod { Orders, Pod }
 import ./seal
@@ -55,6 +55,7 @@ pub fn Game.move_orcas(edit self, orders: Orders) -> List<Impact> {
   claim if succeeds { @to_move == :seal and @round == old @round }
   claim if succeeds { pod.is_within_breath(old @pod, orders) }
   claim if succeeds { pod.all_pay_their_way(old @pod, orders, @pod) }
+  claim if succeeds { pod.breathe_only_in_water(old @pod, orders, old @pack, @pod) }
   claim @pack.squares.size <= (old @pack).squares.size
   claim ice.loses_only_weak_ice(old @pack, @pack)
   claim if succeeds and result.all(impact => impact.cracked_lines == 0) {
@@ -86,6 +87,12 @@ pub fn Game.move_orcas(edit self, orders: Orders) -> List<Impact> {
     }
   }
 
+  // However many waves there are, the seal and the ice end as the last one left them.
+  claim if succeeds and result.last() is some(impact) {
+    @seal == impact.seal
+      and any waves.Wave.strike(_, pack) returned last { last == impact and identical(pack, @pack) }
+  }
+
   finishes = pod.obey(edit @pod, orders, @pack)
   var impacts = List<Impact>()
   for wave in waves.combine(finishes) {
@@ -114,6 +121,15 @@ pub fn Game.move_seal(edit self, move: seal.Move) {
   claim if move is :go(to) { succeeds == seal.is_in_reach(old @pack, old @seal, to) }
   claim if succeeds and move is :go(to) {
     @seal == to and identical(@pack, (old self).thawed_pack())
+  }
+
+  // A drift takes the seal one square east, on its ice. Only ice against the shore can jam it.
+  claim if succeeds and move == :drift {
+    lies_ahead(@seal, old @seal, :east, 1) and not @seal.is_ashore()
+  }
+
+  claim if fails and move == :drift {
+    any square, _ in @pack.squares { square.column == 39 }
   }
 
   // Until the thaw, the seal's own move never puts it in the water.

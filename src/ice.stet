@@ -209,6 +209,10 @@ pub fn Pack.crack(edit self, start: Square) -> Set<Square> {
 
 pub fn Pack.flatten(edit self, square: Square) {
   require @at(square) == :ridge
+  claim every other: Square {
+    @at(other) == if other == square { :flat } else { (old self).at(other) }
+  }
+
   claim loses_only_weak_ice(old self, self)
 
   @squares[square] = :flat
@@ -243,6 +247,7 @@ fn Pack.ice_touching(self, square: Square, direction: Direction) -> List<Square>
 fn Pack.raft(self, start: Square, direction: Direction) -> Set<Square> {
   require @has_ice(start)
   claim result.has(start)
+  claim every square in result { @has_ice(square) }
   claim every square in result {
     if @has_ice(square.step(direction)) { result.has(square.step(direction)) }
   }
@@ -279,6 +284,9 @@ pub fn Pack.is_jammed(self, start: Square, direction: Direction) -> Bool {
 pub fn Pack.push(edit self, start: Square, direction: Direction) -> Set<Square> {
   require @has_ice(start)
   claim result.is_empty() or result.has(start)
+  claim if result.is_empty() {
+    any square, _ in @squares { geometry.square_ahead(square, direction, 1) is none }
+  }
 
   // No two squares of ice land on one square, each arrives as it was, and there are no others.
   claim every one, _ in old @squares {

@@ -194,6 +194,7 @@ pub fn obey(edit pod: Pod, orders: Orders, pack: Pack) -> List<Finish> {
 
   claim fails == not are_legal(old pod, orders, pack)
   claim if succeeds { all_pay_their_way(old pod, orders, pod) and are_apart(pod) }
+  claim if succeeds { breathe_only_in_water(old pod, orders, pack, pod) }
 
   // Only an orca that ends a run in this turn makes a wave, from where and how it ended.
   claim if succeeds {

@@ -128,6 +128,15 @@ pub spec fn all_pay_their_way(before: Pod, orders: Orders, after: Pod) -> Bool {
   every i in 0..pod_size { pays_its_way(before[i], orders[i], after[i]) }
 }
 
+// An orca that stops to breathe gets all its breath back, or none of it if it's under the ice.
+pub spec fn breathe_only_in_water(before: Pod, orders: Orders, pack: Pack, after: Pod) -> Bool {
+  every i in 0..pod_size {
+    if orders[i] == :breathe {
+      after[i].breath == if pack.has_ice(before[i].at) { before[i].breath } else { 6 }
+    }
+  }
+}
+
 // Over both turns of a long run, an orca covers just the squares that it paid for, and it can't
 // carry on for a third.
 pub proof fn long_run_is_paid_for(start: Orca, order: Order, halfway: Orca, end: Orca) {
