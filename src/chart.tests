@@ -16,6 +16,18 @@ test "the map shows each kind of ice, the seal, and orcas in and under it" {
     """
 }
 
+test "arrows show the rest of a long run" {
+  (direction, symbol) = each((Direction.north, "↑"), (:east, "→"), (:south, "↓"), (:west, "←"))
+  var game = Game.new(pack_of(["#"]), pod_at("g12", "m1", "m2"), square("a1"))
+  _ = game.move_orcas([:run(direction, 5), :breathe, :breathe])
+  expect draw(game).join("").count(symbol) == 2
+}
+
+test "the map shows where the seal splashed" {
+  game = Game.new(pack_of(["#"]), pod_at("m1", "m2", "m3"), square("a2"))
+  expect draw(game)[1].starts_with("a ███*@* · ")
+}
+
 test "the map follows the seal from the west end to the shore, and fits in 80 columns" {
   column = each(0..42)
   game = Game.new(pack_of(["#".repeat(40)]), pod_at("m1", "m2", "m3"), Square { column, row: 0 })
@@ -28,7 +40,7 @@ test "the map follows the seal from the west end to the shore, and fits in 80 co
 test "the thaw is announced before it starts" {
   var game = Game.new(pack_of(["######"]), pod_at("m1", "m2", "m3"), square("a6"))
   var notices = List<Text>()
-  for _ in 1..=31 {
+  for _ in 1..=32 {
     notices.append(draw(game).filter(line => line.contains("thaw")))
     _ = game.move_orcas([:breathe, :breathe, :breathe])
     game.move_seal(:go(game.seal))
@@ -37,4 +49,5 @@ test "the thaw is announced before it starts" {
   expect notices
     == List<Text>.filled(5, "The thaw starts from the west in round 31.")
       + ["The thaw melts all ice up to column 2 after the seal's next move."]
+      + ["The thaw melts all ice up to column 4 after the seal's next move."]
 }

@@ -48,6 +48,12 @@ fn deed_told(before: Chase, index: Int, order: pod.Order) -> Text {
   }
 }
 
+// The number that follows these words, or 0 if the line leaves them out.
+fn count_after(line: Str, words: Str) -> Int {
+  (_, some(rest)) = line.cut_text(words) else return 0
+  rest.cut(' ').0.to_int() else panic("no number in: {line}")
+}
+
 test "the orcas' turn is told as it went in the plain model" (seed: u64) {
   var rng = random.new(seed), start = skirmish.draw(seed)
   start.move_seal(:go(start.seal))
@@ -57,11 +63,23 @@ test "the orcas' turn is told as it went in the plain model" (seed: u64) {
   for _ in 0..50 {
     orders = game.draw_orders(edit rng, start)
     var model = copy before, played = copy start
-    if model.move_orcas(orders) is none { continue }
-
+    struck = model.move_orcas(orders) else continue
     lines = play_orders(edit played, orders)
     deeds = [0, 1, 2].map(index => deed_told(before, index, orders[index]))
     expect lines[0] == "X {deeds[0]}, Y {deeds[1]} and Z {deeds[2]}."
+    expect lines.size == 1 + struck.size
+    for index, (swell, damage) in struck {
+      line = lines[1 + index]
+      expect line.contains("a wave of height {swell.height} {swell.direction.name}.")
+      for position, name in ["X", "Y", "Z"] {
+        expect line.contains(name) == swell.orcas.has(model.pod[position].at)
+      }
+
+      expect count_after(line, "washes the seal ") == damage.washed
+      expect count_after(line, "cracks ") == damage.cracked_lines
+      expect count_after(line, "flattens ") == damage.flattened_ridges
+      expect count_after(line, "pushes ") == damage.pushed_floes
+    }
   }
 }
 
@@ -134,6 +152,20 @@ test "try shows the outcome, and it and the other questions leave the game alone
   expect session.answer("try xy run e 3").has("That would be a splash. Nothing has moved yet.")
   expect not session.answer(each("help", "hint", "map", "", "try nonsense")).is_empty()
   expect session.game == small_game()
+}
+
+test "try tells and draws a move as playing it would" {
+  start = game.seal_to_move(pack_of(["#.#"], 38), pod_at("m1", "m2", "m3"), square("a40"))
+  (move, told, verdict) = each(
+    ("e", "The seal lunges for the beach.", "That would put the seal ashore."),
+    ("ww", "The seal shifts to a38.", "The chase would go on."),
+  )
+
+  var session = Session.new(start, :both)
+  tried = session.answer("try {move}")
+  played = session.answer(move)
+  expect played[0] == told
+  expect tried.starts_with(played[..played.size - 1] + ["{verdict} Nothing has moved yet."])
 }
 
 test "any line gets an answer, and a refusal changes nothing" (line: Text, is_seal: Bool) {
