@@ -38,6 +38,14 @@ test "an orca under the ice can't get air, even if it has all its breath" {
   expect session.answer("wait")[0] == "X can't get air, Y breathes and Z breathes."
 }
 
+test "an orca breathes before that turn's wave pushes ice over it" {
+  position = Game.new(pack_of(["....#", "", "", "#"]), pod_at("a1", "a6", "m3"), square("d1"))
+  var session = Session.new(position, :both)
+  lines = session.answer("x run e 2")
+  expect lines[0] == "X runs 2 east, Y breathes and Z breathes."
+  expect lines.has("Y a6  ●●●●●● breath 6, under the ice")
+}
+
 fn deed_told(before: Chase, index: Int, order: pod.Order) -> Text {
   match order {
     :breathe => if before.sea.ice.has(before.pod[index].at) { "can't get air" } else { "breathes" }
