@@ -18,6 +18,8 @@ THE ORCAS take all their orders on one line, such as: xy run e 3, z swim f4
   z breathe       Get all its breath back, unless it's under the ice.
   wait            Give no orders. An orca with no order finishes its long run
                   if it can, and otherwise breathes.
+A line that puts another orca on the last square of a long run is accepted, and
+breaks that run off.
 
 WAVES combine when orcas finish in the same turn, side by side, facing the same
 way. A wave rolls 4 squares on, in their lanes and one more on each side.
