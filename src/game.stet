@@ -11,6 +11,12 @@ pub const thaw_speed = 2  // In columns a round, from the west.
 
 pub type Side = orcas | seal
 pub type Ending = shore | splash
+pub type Turn = orcas(Orders) | seal(seal.Move)
+
+pub table Turn.side(self) -> Side {
+  :orcas(_) => :orcas
+  :seal(_)  => :seal
+}
 
 pub type Game {
   pub readonly pack: Pack,
@@ -157,4 +163,15 @@ pub fn Game.move_seal(edit self, move: seal.Move) {
   @pack.melt_west_of(@thaw_line())
   @to_move = :orcas
   if @ending() is none { @round += 1 }
+}
+
+// Returns what each of the turn's waves did.
+pub fn Game.play(edit self, turn: Turn) -> List<Impact> {
+  match turn {
+    :orcas(orders) => @move_orcas(orders)
+    :seal(move) => {
+      @move_seal(move)
+      []
+    }
+  }
 }

@@ -1,6 +1,6 @@
 import cli
 import io
-import ./layout
+import ./record { Record }
 import ./session { Players, Session }
 
 // Waves Against the Floe: three orcas try to wash a seal off the ice before it reaches the shore.
@@ -18,7 +18,7 @@ fn print_lines(lines: [Text]) {
 fn main() -> u8 {
   options = cli.read<Options>("floe") catch e { return cli.report(e) }
   seed = options.seed else u64(Random.below(1_000_000))
-  var session = Session.new(layout.new_game(seed), options.play), input = io.stdin()
+  var session = Session.new(Record.new(seed), options.play), input = io.stdin()
   Console.print("Waves Against the Floe, seed {seed}.")
   Console.print("Orcas X, Y and Z hunt the seal, @, as it flees east. Type help for the rules.")
   print_lines(session.advance())

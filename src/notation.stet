@@ -1,5 +1,5 @@
 // Reads and writes the lines in which players give their moves. Lines are in lower case by now.
-import ./game { Game }
+import ./game { Game, Turn }
 import ./geometry { Direction, Square, parse_square }
 import ./pod { Order, Orders, names, pod_size }
 import ./seal { Move }
@@ -113,4 +113,19 @@ pub fn orders_text(orders: Orders) -> Text {
 
   if clauses.is_empty() { return "wait" }
   clauses.map((action, (orcas, squares)) => "{orcas} {action}{squares}").join(", ")
+}
+
+// Reads a turn for the side that's to move.
+pub fn parse_turn(line: Str, game: Game) -> Turn {
+  match game.to_move {
+    :orcas => :orcas(parse_orders(line, game))
+    :seal => :seal(parse_move(line, game.seal))
+  }
+}
+
+pub fn turn_text(turn: Turn, before: Game) -> Text {
+  match turn {
+    :orcas(orders) => orders_text(orders)
+    :seal(move) => move_text(move, before.seal)
+  }
 }

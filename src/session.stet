@@ -1,12 +1,13 @@
 // Answers each line that's typed with the lines to print.
 import ./chart
 import ./escape
-import ./game { Game, Side }
+import ./game { Game, Side, Turn }
 import ./hunt
 import ./notation
-import ./pod { Orders }
+import ./pod
 import ./prospects
-import ./seal { Move }
+import ./record { Record }
+import ./seal
 import ./story
 
 const help: Str = embed "help.txt"
@@ -21,49 +22,45 @@ table is_human(players: Players, side: Side) -> Bool {
   _      | _      => false
 }
 
-pub type Session { game: Game, players: Players, has_quit: Bool = false }
+pub type Session { pub readonly record: Record, players: Players, has_quit: Bool = false }
 
-pub fn Session.new(take game: Game, players: Players) -> Session { Session { game, players } }
+pub fn Session.new(take record: Record, players: Players) -> Session { Session { record, players } }
 
-pub fn Session.is_over(self) -> Bool { @has_quit or @game.ending() is not none }
+fn Session.game(self) -> read Game { @record.game() }
 
-fn play_orders(edit game: Game, orders: Orders) -> List<Text> {
-  pack = game.pack
-  impacts = game.move_orcas(orders)
-  story.orca_turn(orders, pack, game.pod, impacts)
-}
+pub fn Session.is_over(self) -> Bool { @has_quit or @game().ending() is not none }
 
-fn play_move(edit game: Game, move: Move) -> List<Text> {
-  from = game.seal
-  game.move_seal(move)
-  var lines: List<Text> = [story.seal_turn(move, from)]
-  if game.ending() == :splash { lines.push(story.thawed) }
-  lines
-}
-
-// Plays a typed turn for the side that's to move. If it fails, the game is as it was.
-fn play_line(edit game: Game, line: Str) -> List<Text> {
-  match game.to_move {
-    :orcas => play_orders(edit game, notation.parse_orders(line, game))
-    :seal => play_move(edit game, notation.parse_move(line, game.seal))
+// Plays a turn and tells it. If it fails, the record is as it was.
+fn play(edit record: Record, turn: Turn) -> List<Text> {
+  before = copy record.game()
+  impacts = record.play(turn)
+  after = record.game()
+  match turn {
+    :orcas(orders) => story.orca_turn(orders, before.pack, after.pod, impacts)
+    :seal(move) => {
+      var lines: List<Text> = [story.seal_turn(move, before.seal)]
+      if after.ending() == :splash { lines.push(story.thawed) }
+      lines
+    }
   }
 }
 
-fn play_computer(edit game: Game) -> List<Text> {
+fn play_line(edit record: Record, line: Str) -> List<Text> {
+  play(edit record, notation.parse_turn(line, record.game()))
+}
+
+fn plan(game: Game) -> Turn {
   match game.to_move {
-    :orcas => play_orders(edit game, hunt.plan(game))
-    :seal => play_move(edit game, escape.plan(game))
-  } catch _ {
-    panic("the computer plans only legal turns")
+    :orcas => :orcas(hunt.plan(game))
+    :seal => :seal(escape.plan(game))
   }
 }
 
-fn hint(game: Game) -> Text {
-  match game.to_move {
-    :orcas => notation.orders_text(hunt.plan(game))
-    :seal => notation.move_text(escape.plan(game), game.seal)
-  }
+fn play_computer(edit record: Record) -> List<Text> {
+  play(edit record, plan(record.game())) catch _ { panic("the computer plans only legal turns") }
 }
+
+fn hint(game: Game) -> Text { notation.turn_text(plan(game), game) }
 
 table question(side: Side) -> Str {
   :orcas => "Orcas? (xyz swim e3 f3 g3 | xy run e 3, z breathe | hint | help)"
@@ -72,15 +69,15 @@ table question(side: Side) -> Str {
 
 // Either the ending, or a question for the side that's to move.
 fn Session.prompt(self) -> List<Text> {
-  if @game.ending() is some(ending) { return [story.ending_line(ending)] }
+  if @game().ending() is some(ending) { return [story.ending_line(ending)] }
 
   var lines = List<Text>()
-  if @game.to_move == :seal {
-    traps = prospects.traps(@game)
+  if @game().to_move == :seal {
+    traps = prospects.traps(@game())
     if not traps.is_empty() { lines.push(story.warning(traps)) }
   }
 
-  lines + ["Round {@game.round}. {question(@game.to_move)}"]
+  lines + ["Round {@game().round}. {question(@game().to_move)}"]
 }
 
 fn map_of(game: Game) -> List<Text> { [""] + chart.draw(game) }
@@ -88,43 +85,44 @@ fn map_of(game: Game) -> List<Text> { [""] + chart.draw(game) }
 // Plays the computer's turns, and shows the game as it stands when a person is next needed.
 pub fn Session.advance(edit self) -> List<Text> uses nothing {
   var lines = List<Text>()
-  while @game.ending() is none and not is_human(@players, @game.to_move) {
-    if @players == :neither and @game.to_move == :seal { lines.append(map_of(@game)) }
-    lines.append(play_computer(edit @game))
+  while @game().ending() is none and not is_human(@players, @game().to_move) {
+    if @players == :neither and @game().to_move == :seal { lines.append(map_of(@game())) }
+    lines.append(play_computer(edit @record))
   }
 
-  lines + map_of(@game) + @prompt()
+  lines + map_of(@game()) + @prompt()
 }
 
 fn Session.preview(self, line: Str) -> List<Text> {
-  var trial = copy @game
+  var trial = copy @record
   events = play_line(edit trial, line)
-  verdict = match trial.ending() {
+  verdict = match trial.game().ending() {
     some(:shore) => "That would put the seal ashore."
     some(:splash) => "That would be a splash."
     none => "The chase would go on."
   }
 
-  events + map_of(trial) + ["{verdict} Nothing has moved yet."] + @prompt()
+  events + map_of(trial.game()) + ["{verdict} Nothing has moved yet."] + @prompt()
 }
 
 fn Session.obey(edit self, line: Str) -> List<Text> {
   claim if fails { identical(self, old self) }
-  claim if line.starts_with("try ") or line is "" | "map" | "help" | "?" | "hint" {
+  claim if line.starts_with("try ") or line is "" | "map" | "help" | "?" | "hint" | "moves" {
     identical(self, old self)
   }
 
   if line.strip_prefix("try ") is some(move) { return @preview(move.trim()) }
   match line {
-    "" | "map" => map_of(@game) + @prompt()
+    "" | "map" => map_of(@game()) + @prompt()
     "help" | "?" => help.lines().map(text => copy text) + @prompt()
-    "hint" => ["The computer would play: {hint(@game)}"]
-    "auto" => play_computer(edit @game) + @advance()
+    "moves" => @record.lines()
+    "hint" => ["The computer would play: {hint(@game())}"]
+    "auto" => play_computer(edit @record) + @advance()
     "quit" => {
       @has_quit = true
       []
     }
-    else => play_line(edit @game, line) + @advance()
+    else => play_line(edit @record, line) + @advance()
   }
 }
 

@@ -1,17 +1,20 @@
 import random
 import ./sketch { pack_of, pod_at, square }
 import ./geometry { Direction }
-import ./layout
 import ./plain_turns { Chase }
 import ./plain_waves
 import ./skirmish
+
+fn session_at(position: Game, players: Players) -> Session {
+  Session.new(record.starting_at(position), players)
+}
 
 fn small_game() -> Game {
   Game.new(pack_of(["", ".....#:##"]), pod_at("a1", "b1", "c1"), square("b6"))
 }
 
 test "a wave's work is told, and a splash ends the session" {
-  var session = Session.new(small_game(), :both)
+  var session = session_at(small_game(), :both)
   lines = session.answer("  XY run E 3, z swim f3 ")
   expect lines[0] == "X runs 3 east, Y runs 3 east and Z swims to f3."
   expect lines[1].starts_with("X and Y send a wave of height 2 east. It washes the seal 1 square")
@@ -21,7 +24,7 @@ test "a wave's work is told, and a splash ends the session" {
 
 test "a run that takes all the breath finishes unasked, and all of its wave's work is told" {
   pack = pack_of([".......^:#", ".......^:#", "..........", ".......#.#", "", "#"])
-  var session = Session.new(Game.new(pack, pod_at("b1", "c1", "m1"), square("f1")), :both)
+  var session = session_at(Game.new(pack, pod_at("b1", "c1", "m1"), square("f1")), :both)
   _ = session.answer("xy run e 6")
   _ = session.answer("stay")
   expect session.answer("z run e 2")[..3].join("\n") == """
@@ -33,14 +36,14 @@ test "a run that takes all the breath finishes unasked, and all of its wave's wo
 
 test "an orca under the ice can't get air, even if it has all its breath" {
   position = game.seal_to_move(pack_of(["#"]), pod_at("a2", "m2", "m3"), square("a1"))
-  var session = Session.new(position, :both)
+  var session = session_at(position, :both)
   _ = session.answer("drift")
   expect session.answer("wait")[0] == "X can't get air, Y breathes and Z breathes."
 }
 
 test "an orca breathes before that turn's wave pushes ice over it" {
   position = Game.new(pack_of(["....#", "", "", "#"]), pod_at("a1", "a6", "m3"), square("d1"))
-  var session = Session.new(position, :both)
+  var session = session_at(position, :both)
   lines = session.answer("x run e 2")
   expect lines[0] == "X runs 2 east, Y breathes and Z breathes."
   expect lines.has("Y a6  ●●●●●● breath 6, under the ice")
@@ -70,9 +73,9 @@ test "the orcas' turn is told as it went in the plain model" (seed: u64) {
   before = Chase.of(start)
   for _ in 0..50 {
     orders = game.draw_orders(edit rng, start)
-    var model = copy before, played = copy start
+    var model = copy before, played = record.starting_at(start)
     struck = model.move_orcas(orders) else continue
-    lines = play_orders(edit played, orders)
+    lines = play(edit played, :orcas(orders))
     deeds = [0, 1, 2].map(index => deed_told(before, index, orders[index]))
     expect lines[0] == "X {deeds[0]}, Y {deeds[1]} and Z {deeds[2]}."
     expect lines.size == 1 + struck.size
@@ -92,7 +95,7 @@ test "the orcas' turn is told as it went in the plain model" (seed: u64) {
 }
 
 test "the sides take turns" {
-  var session = Session.new(small_game(), :both)
+  var session = session_at(small_game(), :both)
   expect session.answer("wait").any(line => line.starts_with("Round 1. Seal?"))
   lines = session.answer("ee")
   expect lines[0] == "The seal shifts to b8."
@@ -108,13 +111,13 @@ test "a refused line says why, and costs nothing" {
     ("ee", "Name the orcas and what they do, as in: xy run e 3, z swim f4."),
   )
 
-  var session = Session.new(small_game(), :both)
+  var session = session_at(small_game(), :both)
   expect session.answer(line) == ["No. {reason}"]
-  expect session.game == small_game()
+  expect session.game() == small_game()
 }
 
 test "a line of more than two steps is refused, even if it ends in the seal's reach" {
-  var session = Session.new(layout.new_game(7), :both)
+  var session = Session.new(Record.new(7), :both)
   _ = session.answer("wait")
   expect session.answer(each("new", "news", "eeew", "east west east"))
     == ["No. The seal can go only two steps in a turn."]
@@ -126,28 +129,28 @@ test "on level ice, steps are taken just when there are one or two, however they
 ) {
   steps = [first] + rest
   start = game.seal_to_move(pack_of(["#####"; 5]), pod_at("m1", "m2", "m3"), square("c3"))
-  var session = Session.new(start, :both), to = start.seal
+  var session = session_at(start, :both), to = start.seal
   for direction in steps { to = plain_waves.ahead(to, direction) }
 
   words = steps.map(step => step.name)
   initials = words.map(word => word[..1])
   _ = session.answer(each(initials.join(""), initials.join(" "), words.join(" ")))
   if steps.size <= 2 {
-    expect session.game.seal == to and session.game.to_move == :orcas
+    expect session.game().seal == to and session.game().to_move == :orcas
   } else {
-    expect session.game == start
+    expect session.game() == start
   }
 }
 
 test "the computer takes the side that nobody plays" {
   (players, question) = each((Players.seal, "Seal?"), (Players.orcas, "Orcas?"))
-  var session = Session.new(layout.new_game(1), players)
+  var session = Session.new(Record.new(1), players)
   expect session.advance().any(line => line.starts_with("Round 1. {question}"))
   expect session.answer("wait").any(line => line.starts_with("Round 2. {question}"))
 }
 
 test "typing the hint does what auto does" {
-  var session = Session.new(layout.new_game(2), :both)
+  var session = Session.new(Record.new(2), :both)
   while not session.is_over() {
     var typed = copy session
     advice = typed.answer("hint")[0].trim_prefix("The computer would play: ")
@@ -156,10 +159,10 @@ test "typing the hint does what auto does" {
 }
 
 test "try shows the outcome, and it and the other questions leave the game alone" {
-  var session = Session.new(small_game(), :both)
+  var session = session_at(small_game(), :both)
   expect session.answer("try xy run e 3").has("That would be a splash. Nothing has moved yet.")
   expect not session.answer(each("help", "hint", "map", "", "try nonsense")).is_empty()
-  expect session.game == small_game()
+  expect session.game() == small_game()
 }
 
 test "try tells and draws a move as playing it would" {
@@ -169,7 +172,7 @@ test "try tells and draws a move as playing it would" {
     ("ww", "The seal shifts to a38.", "The chase would go on."),
   )
 
-  var session = Session.new(start, :both)
+  var session = session_at(start, :both)
   tried = session.answer("try {move}")
   played = session.answer(move)
   expect played[0] == told
@@ -177,16 +180,16 @@ test "try tells and draws a move as playing it would" {
 }
 
 test "any line gets an answer, and a refusal changes nothing" (line: Text, is_seal: Bool) {
-  var session = Session.new(small_game(), :both)
+  var session = session_at(small_game(), :both)
   if is_seal { _ = session.answer("wait") }
-  before = copy session.game
+  before = copy session.game()
   lines = session.answer(line)
   expect session.is_over() or not lines.is_empty()
-  if lines.any(text => text.starts_with("No. ")) { expect session.game == before }
+  if lines.any(text => text.starts_with("No. ")) { expect session.game() == before }
 }
 
 test "the seal is warned of the squares where the next wave could sink it" {
-  var session = Session.new(small_game(), :both)
+  var session = session_at(small_game(), :both)
 
   // At b6 the seal would survive a wave of three, but not a wave of two.
   expect session.answer("wait").has("Beware! The next wave could sink the seal at b6 and b8.")
@@ -195,7 +198,7 @@ test "the seal is warned of the squares where the next wave could sink it" {
 }
 
 test "a seal that's lost to the thaw is told so" {
-  var session = Session.new(small_game(), :both)
+  var session = session_at(small_game(), :both)
   var lines = List<Text>()
   while not session.is_over() { lines = session.answer("wait") }
   expect lines[..2].join(" ") == "The seal lies still. The thaw melts the ice under it."
@@ -203,7 +206,7 @@ test "a seal that's lost to the thaw is told so" {
 
 // Types the lines, which slashes separate, in a game of two people. Returns the last answer too.
 fn after_typing(seed: u64, typed: Str) -> (Session, List<Text>) {
-  var session = Session.new(layout.new_game(seed), :both), lines = List<Text>()
+  var session = Session.new(Record.new(seed), :both), lines = List<Text>()
   for line in typed.split('/') { lines = session.answer(line) }
   (session, lines)
 }
@@ -276,7 +279,7 @@ test "the seal's hint keeps off a square that a broken-off run could sink" {
 test "the warning goes by the ice that the thaw will leave, and names no square that melts" {
   pack = pack_of(["", each("####", ".###")])
   position = game.seal_to_move(pack, pod_at("a8", "b8", "m20"), square("b3"), round: 31)
-  var session = Session.new(position, :both)
+  var session = session_at(position, :both)
   expect session.answer("map").has("Beware! The next wave could sink the seal at b3.")
   _ = session.answer("stay")
   expect session.answer("xy run w 2").last() == story.ending_line(:splash)
@@ -285,7 +288,7 @@ test "the warning goes by the ice that the thaw will leave, and names no square 
 test "the printed warning names the squares that the search finds, or is left out" (seed: u64) {
   position = skirmish.draw(seed)
   deadly = skirmish.deadly_squares(position)
-  var session = Session.new(position, :seal)
+  var session = session_at(position, :seal)
   lists = session.advance().filter_map(line => {
     names = try line.strip_prefix("Beware! The next wave could sink the seal at ")
     names.words()
@@ -294,4 +297,36 @@ test "the printed warning names the squares that the search finds, or is left ou
   })
 
   expect lists.size == min(deadly.size, 1) and lists.all(named => named == deadly)
+}
+
+test "the record names each orca that breathed, and none that finished a long run" {
+  (typed, written) = each(
+    ("try wait / hint / x run e 7", "seed 4"),
+    ("z swim k1, YX swim j1 i1 / g9 / wait / wait", "seed 4/xyz swim i1 j1 k1/e/xyz breathe/stay"),
+    (
+      "x run east 4 / east north / wait / drift",
+      "seed 4/x run e 4, yz breathe/ne/yz breathe/drift",
+    ),
+    ("xy run s 4, z run e 4 / stay / wait", "seed 4/xy run s 4, z run e 4/stay/wait"),
+    (
+      "y swim e3 / stay / x run e 4 / stay / y swim d5",
+      "seed 4/xz breathe, y swim e3/stay/x run e 4, yz breathe/stay/xz breathe, y swim d5",
+    ),
+  )
+
+  expect after_typing(4, "{typed} / moves").1.join("/") == written
+}
+
+test "the record holds the computer's turns, as the hint writes them" {
+  var alone = Session.new(Record.new(2), :seal), pair = Session.new(Record.new(2), :both)
+  _ = alone.advance()
+  _ = alone.answer("auto")
+
+  var expected: List<Text> = ["seed 2"]
+  for _ in 0..3 {
+    expected.push(pair.answer("hint")[0].trim_prefix("The computer would play: "))
+    _ = pair.answer("auto")
+  }
+
+  expect alone.answer("moves") == expected
 }
