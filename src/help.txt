@@ -33,5 +33,7 @@ From round 31, a thaw melts two columns a round from the west.
 AT ANY TURN
   try MOVE        See what a move would do, without making it.
   hint, auto      See the computer's choice, or have it played for you.
+  undo            Take back your latest turn, and the computer's reply.
+  redo            Reverse an undo, unless a turn has been played since.
   moves           See the record: the seed, and then each turn that stands.
   map, help, quit

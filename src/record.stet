@@ -1,18 +1,24 @@
 // The record of a chase: its seed, its turns, and the game as each turn left it.
-import ./game { Game, Turn }
+import ./game { Game, Side, Turn }
 import ./layout
 import ./notation
 import ./waves { Impact }
 
+pub type Refusal = nothing_to_undo | nothing_to_redo
+
 pub type Record {
   pub readonly seed: u64,
-  played: List<Turn> = [],
-  games: List<Game>,  // `games[n]` is the game after n turns.
+  played: List<Turn> = [],  // The turns that stand, and then those that could be redone.
+  games: List<Game>,        // `games[n]` is the game after n of those turns.
+  standing: Size = 0,
+  before_undos: List<Size> = [],  // How many turns stood before each undo that can be reversed.
 }
 
 pub fn Record.new(seed: u64) -> Record { Record { seed, games: [layout.new_game(seed)] } }
 
-pub fn Record.game(self) -> read Game { @games[@played.size] }
+pub fn Record.game(self) -> read Game { @games[@standing] }
+
+pub fn Record.turns(self) -> [Turn] { @played[..@standing] }
 
 // Returns what each of the turn's waves did.
 pub fn Record.play(edit self, turn: Turn) -> List<Impact> {
@@ -20,13 +26,38 @@ pub fn Record.play(edit self, turn: Turn) -> List<Impact> {
 
   var next = copy @game()
   impacts = next.play(turn)
+  @played.truncate(@standing)
   @played.push(turn)
+  @games.truncate(@standing + 1)
   @games.push(next)
+  @standing += 1
+  @before_undos.clear()
   impacts
+}
+
+// Takes back the latest turn of a person's side, and any after it. Returns how many that was.
+pub fn Record.undo(edit self, is_human: fn(Side) -> Bool) -> Int {
+  claim if fails { identical(self, old self) }
+
+  before = @standing
+  @standing =
+    @turns().find_last_where(turn => is_human(turn.side())) else fail Refusal.nothing_to_undo
+
+  @before_undos.push(before)
+  before - @standing
+}
+
+// Returns how many turns it put back.
+pub fn Record.redo(edit self) -> Int {
+  claim if fails { identical(self, old self) }
+
+  before = @standing
+  @standing = @before_undos.pop() else fail Refusal.nothing_to_redo
+  @standing - before
 }
 
 pub fn Record.lines(self) -> List<Text> {
   var lines: List<Text> = ["seed {@seed}"]
-  for index, turn in @played { lines.push(notation.turn_text(turn, @games[index])) }
+  for index, turn in @turns() { lines.push(notation.turn_text(turn, @games[index])) }
   lines
 }

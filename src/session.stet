@@ -82,6 +82,8 @@ fn Session.prompt(self) -> List<Text> {
 
 fn map_of(game: Game) -> List<Text> { [""] + chart.draw(game) }
 
+fn Session.view(self) -> List<Text> { map_of(@game()) + @prompt() }
+
 // Plays the computer's turns, and shows the game as it stands when a person is next needed.
 pub fn Session.advance(edit self) -> List<Text> uses nothing {
   var lines = List<Text>()
@@ -90,7 +92,7 @@ pub fn Session.advance(edit self) -> List<Text> uses nothing {
     lines.append(play_computer(edit @record))
   }
 
-  lines + map_of(@game()) + @prompt()
+  lines + @view()
 }
 
 fn Session.preview(self, line: Str) -> List<Text> {
@@ -113,9 +115,17 @@ fn Session.obey(edit self, line: Str) -> List<Text> {
 
   if line.strip_prefix("try ") is some(move) { return @preview(move.trim()) }
   match line {
-    "" | "map" => map_of(@game()) + @prompt()
+    "" | "map" => @view()
     "help" | "?" => help.lines().map(text => copy text) + @prompt()
     "moves" => @record.lines()
+    "undo" => {
+      count = @record.undo(side => is_human(@players, side))
+      ["Took back {story.turns(count)}."] + @view()
+    }
+    "redo" => {
+      count = @record.redo()
+      ["Put back {story.turns(count)}."] + @view()
+    }
     "hint" => ["The computer would play: {hint(@game())}"]
     "auto" => play_computer(edit @record) + @advance()
     "quit" => {
@@ -135,6 +145,7 @@ pub fn Session.answer(edit self, line: Str) -> List<Text> uses nothing {
       notation.Mistake(mistake) => mistake.message
       pod.Refusal(refusal) => story.orca_refusal(refusal)
       seal.Refusal(refusal) => story.seal_refusal(refusal)
+      record.Refusal(refusal) => story.record_refusal(refusal)
     }
 
     ["No. {reason}"]

@@ -330,3 +330,25 @@ test "the record holds the computer's turns, as the hint writes them" {
 
   expect alone.answer("moves") == expected
 }
+
+test "undo takes back a turn that auto played and the computer's reply, but not its opening" {
+  var session = Session.new(Record.new(2), each(Players.seal, Players.orcas))
+  _ = session.advance()
+  opening = session.answer("map")
+  _ = session.answer("auto")
+  later = session.answer("map")
+  expect session.answer("UNDO") == ["Took back 2 turns."] + opening
+  expect session.answer("undo") == ["No. There's nothing to undo."]
+  expect session.answer("redo") == ["Put back 2 turns."] + later
+  expect session.answer("redo") == ["No. There's nothing to redo."]
+}
+
+test "playing a turn forgets what could be redone, even if it's the same turn" {
+  (_, lines) = after_typing(7, "wait / stay / undo / undo / {each("wait", "auto")} / redo")
+  expect lines == ["No. There's nothing to redo."]
+}
+
+test "a question or a refused line leaves what could be redone" {
+  line = each("try e", "hint", "map", "", "help", "moves", "eee", "nonsense")
+  expect after_typing(7, "wait / stay / undo / {line} / redo").1[0] == "Put back 1 turn."
+}

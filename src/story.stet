@@ -3,10 +3,13 @@ import ./game { Ending }
 import ./geometry { Square }
 import ./ice { Pack }
 import ./pod { Orders, Pod, names }
+import ./record
 import ./seal
 import ./waves { Impact }
 
 fn squares(count: Int) -> Text { count.with_noun("square", "squares") }
+
+pub fn turns(count: Int) -> Text { count.with_noun("turn", "turns") }
 
 // Joins words as in "X, Y and Z".
 fn listed(words: [Text]) -> Text {
@@ -78,6 +81,11 @@ pub fn warning(traps: [Square]) -> Text {
 pub table ending_line(ending: Ending) -> Str {
   :shore  => "SHORE! The seal hauls out on the beach, and the orcas go hungry."
   :splash => "SPLASH! The seal is in the water, and the orcas have won."
+}
+
+pub table record_refusal(refusal: record.Refusal) -> Str {
+  :nothing_to_undo => "There's nothing to undo."
+  :nothing_to_redo => "There's nothing to redo."
 }
 
 pub table seal_refusal(refusal: seal.Refusal) -> Str {
