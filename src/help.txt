@@ -37,3 +37,4 @@ AT ANY TURN
   redo            Reverse an undo, unless a turn has been played since.
   moves           See the record: the seed, and then each turn that stands.
   map, help, quit
+After the ending, all but try, hint and auto still work, so it can be undone.

@@ -4,7 +4,7 @@ import ./layout
 import ./notation
 import ./waves { Impact }
 
-pub type Refusal = nothing_to_undo | nothing_to_redo
+pub type Refusal = nothing_to_undo | nothing_to_redo | chase_over
 
 pub type Record {
   pub readonly seed: u64,

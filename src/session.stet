@@ -28,7 +28,10 @@ pub fn Session.new(take record: Record, players: Players) -> Session { Session {
 
 fn Session.game(self) -> read Game { @record.game() }
 
-pub fn Session.is_over(self) -> Bool { @has_quit or @game().ending() is not none }
+// People stay on after the ending, since they may want to take it back.
+pub fn Session.is_over(self) -> Bool {
+  @has_quit or (@players == :neither and @game().ending() is not none)
+}
 
 // Plays a turn and tells it. If it fails, the record is as it was.
 fn play(edit record: Record, turn: Turn) -> List<Text> {
@@ -69,7 +72,10 @@ table question(side: Side) -> Str {
 
 // Either the ending, or a question for the side that's to move.
 fn Session.prompt(self) -> List<Text> {
-  if @game().ending() is some(ending) { return [story.ending_line(ending)] }
+  if @game().ending() is some(ending) {
+    if @players == :neither { return [story.ending_line(ending)] }
+    return [story.ending_line(ending), "Game over. (undo | moves | save NAME | quit)"]
+  }
 
   var lines = List<Text>()
   if @game().to_move == :seal {
@@ -113,7 +119,6 @@ fn Session.obey(edit self, line: Str) -> List<Text> {
     identical(self, old self)
   }
 
-  if line.strip_prefix("try ") is some(move) { return @preview(move.trim()) }
   match line {
     "" | "map" => @view()
     "help" | "?" => help.lines().map(text => copy text) + @prompt()
@@ -126,12 +131,14 @@ fn Session.obey(edit self, line: Str) -> List<Text> {
       count = @record.redo()
       ["Put back {story.turns(count)}."] + @view()
     }
-    "hint" => ["The computer would play: {hint(@game())}"]
-    "auto" => play_computer(edit @record) + @advance()
     "quit" => {
       @has_quit = true
       []
     }
+    _ if @game().ending() is not none => fail record.Refusal.chase_over
+    "hint" => ["The computer would play: {hint(@game())}"]
+    "auto" => play_computer(edit @record) + @advance()
+    _ if line.strip_prefix("try ") is some(move) => @preview(move.trim())
     else => play_line(edit @record, line) + @advance()
   }
 }

@@ -5,6 +5,8 @@ import ./plain_turns { Chase }
 import ./plain_waves
 import ./skirmish
 
+const game_over = "Game over. (undo | moves | save NAME | quit)"
+
 fn session_at(position: Game, players: Players) -> Session {
   Session.new(record.starting_at(position), players)
 }
@@ -13,13 +15,13 @@ fn small_game() -> Game {
   Game.new(pack_of(["", ".....#:##"]), pod_at("a1", "b1", "c1"), square("b6"))
 }
 
-test "a wave's work is told, and a splash ends the session" {
+test "a wave's work is told, and a splash ends the chase" {
   var session = session_at(small_game(), :both)
   lines = session.answer("  XY run E 3, z swim f3 ")
   expect lines[0] == "X runs 3 east, Y runs 3 east and Z swims to f3."
   expect lines[1].starts_with("X and Y send a wave of height 2 east. It washes the seal 1 square")
-  expect lines.last() == "SPLASH! The seal is in the water, and the orcas have won."
-  expect session.is_over()
+  expect lines.ends_with(["SPLASH! The seal is in the water, and the orcas have won.", game_over])
+  expect session.game().ending() == :splash and not session.is_over()
 }
 
 test "a run that takes all the breath finishes unasked, and all of its wave's work is told" {
@@ -151,7 +153,7 @@ test "the computer takes the side that nobody plays" {
 
 test "typing the hint does what auto does" {
   var session = Session.new(Record.new(2), :both)
-  while not session.is_over() {
+  while session.game().ending() is none {
     var typed = copy session
     advice = typed.answer("hint")[0].trim_prefix("The computer would play: ")
     expect typed.answer(advice) == session.answer("auto")
@@ -174,7 +176,7 @@ test "try tells and draws a move as playing it would" {
 
   var session = session_at(start, :both)
   tried = session.answer("try {move}")
-  played = session.answer(move)
+  played = session.answer(move).filter(line => line != game_over)
   expect played[0] == told
   expect tried.starts_with(played[..played.size - 1] + ["{verdict} Nothing has moved yet."])
 }
@@ -200,7 +202,7 @@ test "the seal is warned of the squares where the next wave could sink it" {
 test "a seal that's lost to the thaw is told so" {
   var session = session_at(small_game(), :both)
   var lines = List<Text>()
-  while not session.is_over() { lines = session.answer("wait") }
+  while session.game().ending() is none { lines = session.answer("wait") }
   expect lines[..2].join(" ") == "The seal lies still. The thaw melts the ice under it."
 }
 
@@ -282,7 +284,7 @@ test "the warning goes by the ice that the thaw will leave, and names no square 
   var session = session_at(position, :both)
   expect session.answer("map").has("Beware! The next wave could sink the seal at b3.")
   _ = session.answer("stay")
-  expect session.answer("xy run w 2").last() == story.ending_line(:splash)
+  expect session.answer("xy run w 2").ends_with([story.ending_line(:splash), game_over])
 }
 
 test "the printed warning names the squares that the search finds, or is left out" (seed: u64) {
@@ -351,4 +353,26 @@ test "playing a turn forgets what could be redone, even if it's the same turn" {
 test "a question or a refused line leaves what could be redone" {
   line = each("try e", "hint", "map", "", "help", "moves", "eee", "nonsense")
   expect after_typing(7, "wait / stay / undo / {line} / redo").1[0] == "Put back 1 turn."
+}
+
+const quick_splash = "xyz swim f3 g3 h3 / stay / xyz run e 2"
+
+test "after the ending, turns and questions about turns are refused" {
+  line = each("e", "wait", "x breathe", "auto", "hint", "try e", "try", "nonsense", "undo 2")
+  expect after_typing(7, "{quick_splash} / {line}").1 == ["No. The chase is over."]
+}
+
+test "after the ending, the map and the help say that the game is over" {
+  (session, lines) =
+    after_typing(7, "{quick_splash} / {each("map", "", "help", "?", "undo / redo")}")
+  expect lines.ends_with([story.ending_line(:splash), game_over]) and not session.is_over()
+  expect after_typing(7, "{quick_splash} / quit").0.is_over()
+}
+
+test "a person's turn that ended the chase is taken back alone" {
+  start = game.seal_to_move(pack_of(["#"], 40), pod_at("m1", "m2", "m3"), square("a40"))
+  var session = session_at(start, :seal)
+  expect session.answer("e").ends_with([story.ending_line(:shore), game_over])
+  expect session.answer("undo")[0] == "Took back 1 turn."
+  expect session.game() == start
 }

@@ -86,6 +86,7 @@ pub table ending_line(ending: Ending) -> Str {
 pub table record_refusal(refusal: record.Refusal) -> Str {
   :nothing_to_undo => "There's nothing to undo."
   :nothing_to_redo => "There's nothing to redo."
+  :chase_over      => "The chase is over."
 }
 
 pub table seal_refusal(refusal: seal.Refusal) -> Str {
