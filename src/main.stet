@@ -1,6 +1,7 @@
 import cli
 import io
 import ./record { Record }
+import ./saves
 import ./session { Players, Session }
 
 // Waves Against the Floe: three orcas try to wash a seal off the ice before it reaches the shore.
@@ -23,8 +24,13 @@ fn main() -> u8 {
   Console.print("Orcas X, Y and Z hunt the seal, @, as it flees east. Type help for the rules.")
   print_lines(session.advance())
   while not session.is_over() {
-    line = input.read_line() else break
-    print_lines(session.answer(line.utf8_lossy()))
+    bytes = input.read_line() else break
+    line = bytes.utf8_lossy()
+    if saves.name_asked(line) is some(name) {
+      Console.print(saves.save(name, session.record))
+    } else {
+      print_lines(session.answer(line))
+    }
   }
 
   0

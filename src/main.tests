@@ -1,5 +1,7 @@
 // These tests run the real main on a simulated machine.
-import server/scenarios { becomes_true, run_command, start_command }
+import server/scenarios {
+  becomes_true, check_concurrent, main_host, read_file, run_command, start_command, write_file,
+}
 
 fn with_program(scene: fn()) { scenarios.run(main, autostart: false, scene) }
 
@@ -34,5 +36,82 @@ test "the computer plays both sides to the end, with no input" with scenarios {
     result = run_command("--play neither --seed 4")
     last = result.stdout.lines().last() else panic("nothing was printed")
     expect result.exit_code == 0 and (last.starts_with("SHORE!") or last.starts_with("SPLASH!"))
+  })
+}
+
+// The lines that two people are shown in answer to their input, after the opening map.
+fn answers(input: Str) -> List<Text> {
+  opening = run_command("--play both --seed 7").stdout
+  result = run_command("--play both --seed 7", input: input)
+  expect result.exit_code == 0 and result.stderr == ""
+  result.stdout.trim_prefix(opening).lines().map(line => copy line)
+}
+
+test "a save holds the turns that stand, keeps its name's case and replaces an older one"
+    with scenarios {
+  with_program(() => {
+    write_file("Night-2.floe", "an older save, which is longer than the new one\n")
+    line = each("save Night-2", "  SAVE \t Night-2 \r")
+    expect answers("wait\ng7\nwait\nundo\n{line}\n").last() == "Saved to Night-2.floe."
+    expect read_file("Night-2.floe") == "seed 7\nxyz breathe\nw\n"
+  })
+}
+
+test "a bad name is refused" with scenarios {
+  with_program(() => {
+    name = each("", "a b", "../up", "a/b", "a.floe", "a_b", "é", "a\0", "a".repeat(41))
+    expect answers("save {name}\n") == ["No. A name is 1 to 40 letters, digits or hyphens."]
+    expect answers("saved\n") == answers("nonsense\n")
+  })
+}
+
+test "saving, even if it fails, leaves the game and what could be redone" with scenarios {
+  with_program(() => {
+    write_file("taken.floe/keep", "kept")
+    (name, answer) =
+      each(("free", "Saved to free.floe."), ("taken", "No. Can't save to taken.floe."))
+    input = "xyz swim f3 g3 h3\nstay\nxyz run e 2\nundo\nmap\nredo\nmoves\n"
+    saving = answers(input.replace("\n", "\nsave {name}\n"))
+    expect saving.count(line => line == answer) == 7
+    expect saving.filter(line => line != answer) == answers(input)
+    expect read_file("taken.floe/keep") == "kept"
+  })
+}
+
+test "a full disk leaves the older save whole, and play goes on" with scenarios {
+  with_program(() => {
+    write_file("night.floe", "seed 1\n")
+    main_host().edit_disk(disk => { disk.free_bytes = 0 })
+    expect answers("wait\nsave night\nmoves\n")
+      .ends_with(["No. Can't save to night.floe.", "seed 7", "xyz breathe"])
+    expect read_file("night.floe") == "seed 1\n"
+  })
+}
+
+test "after a kill, a power cut or a disk fault, a save is the old one or the new one"
+    with scenarios {
+  with_program(() => {
+    write_file("night.floe", "seed 1\n")
+    write_file("other.floe", "seed 2\n")
+    var printed = ""
+    simulate(() => {
+      printed = run_command("--play both --seed 7", input: "wait\nsave night\n").stdout
+    })
+
+    saved = read_file("night.floe")
+    expect saved == "seed 7\nxyz breathe\n"
+      or (saved == "seed 1\n" and not printed.contains("Saved"))
+    expect read_file("other.floe") == "seed 2\n"
+  })
+}
+
+test "two games that save under one name at once act as if they took turns" with scenarios {
+  with_program(() => {
+    check_concurrent(
+      "--play both --seed 1",
+      "--play both --seed 22",
+      first_input: "save a\n",
+      second_input: "save a\n",
+    )
   })
 }
