@@ -4,3 +4,6 @@ stet 55 sha384:26ddffcae810c9e652173bd82c143449b901fbec22662ef3d37be99e9c436ea6b
 limits src/main.stet
   may run nothing
   may edit *.floe
+  // --load takes any path, and a NAME.floe may be a link that leads out of this folder.
+  may read anything
+  only src/saves may use files except files.read

@@ -37,6 +37,7 @@ AT ANY TURN
   redo            Reverse an undo, unless a turn has been played since.
   moves           See the record: the seed, and then each turn that stands.
   save NAME       Write the record to NAME.floe, replacing any older one. A name
-                  is 1 to 40 letters, digits or hyphens.
+                  is 1 to 40 letters, digits or hyphens. To resume it, start the
+                  game with --load NAME.floe.
   map, help, quit
 After the ending, all but try, hint and auto still work, so it can be undone.

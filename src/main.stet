@@ -1,16 +1,20 @@
 import cli
 import io
+import system
 import ./record { Record }
 import ./saves
 import ./session { Players, Session }
+import ./story
 
 // Waves Against the Floe: three orcas try to wash a seal off the ice before it reaches the shore.
 data Options {
   play: Players = :seal,  // the side that you play
   seed: u64?,             // lay out the same sea as an earlier game
-}
+  load: cli.AnyText?,     // resume a saved game
+} where seed is none or load is none, "--load can't be used with --seed, since a record has its own"
 
-Options is cli.Cli { play as "--play", seed as "--seed N" }
+// `load` isn't a cli.File, which would refuse a save whose name starts with a hyphen.
+Options is cli.Cli { play as "--play", seed as "--seed N", load as "--load FILE" }
 
 fn print_lines(lines: [Text]) {
   for line in lines { Console.print(line) }
@@ -18,10 +22,25 @@ fn print_lines(lines: [Text]) {
 
 fn main() -> u8 {
   options = cli.read<Options>("floe") catch e { return cli.report(e) }
-  seed = options.seed else u64(Random.below(1_000_000))
-  var session = Session.new(Record.new(seed), options.play), input = io.stdin()
-  Console.print("Waves Against the Floe, seed {seed}.")
+  start = if options.load is some(file) {
+    saves.load(system.any_path(file.text())) catch e {
+      return match e {
+        saves.BadLine(bad) =>
+          io.report(2, "floe: line {bad.number}: {system.unquoted_line(bad.reason)}")
+        io.Error(error) => io.report(2, "floe: {error}")
+      }
+    }
+  } else {
+    Record.new(options.seed else u64(Random.below(1_000_000)))
+  }
+
+  Console.print("Waves Against the Floe, seed {start.seed}.")
   Console.print("Orcas X, Y and Z hunt the seal, @, as it flees east. Type help for the rules.")
+  if options.load is not none {
+    Console.print("Resumed after {story.turns(start.turns().size)}.")
+  }
+
+  var session = Session.new(start, options.play), input = io.stdin()
   print_lines(session.advance())
   while not session.is_over() {
     bytes = input.read_line() else break

@@ -115,3 +115,53 @@ test "two games that save under one name at once act as if they took turns" with
     )
   })
 }
+
+test "a loaded game goes on as if its last turn had just been played" with scenarios {
+  with_program(() => {
+    played = run_command("--play orcas --seed 7", input: "wait\nundo\n").stdout
+    write_file("a", "seed 7\nwait\n")
+    loaded = run_command("--play orcas --load a", input: "undo\n").stdout
+    expect loaded.lines()[..3] == played.lines()[..2] + ["Resumed after 1 turn."]
+    expect loaded.cut_text("after 1 turn.").1 == played.cut_text("and Z breathes.").1
+  })
+}
+
+test "the computer finishes a loaded game, or shows its ending, and reads nothing" with scenarios {
+  with_program(() => {
+    write_file("a", "seed 7\nxyz swim f3 g3 h3\nstay\n{each("", "xyz run e 2")}")
+    result = run_command("--play neither --load a", input: "moves\n")
+    expect result.exit_code == 0 and result.stdout.ends_with("and the orcas have won.\n")
+  })
+}
+
+test "a save loads, even with no turns, the largest seed and a name like an option" with scenarios {
+  with_program(() => {
+    name = each("a", "-", "-h", "--seed")
+    _ = run_command("--play both --seed 18446744073709551615", input: "save {name}\n")
+    result = run_command("--play both --load {name}.floe", input: "moves\n")
+    expect result.stdout.lines()[2] == "Resumed after 0 turns."
+    expect result.stdout.lines().last() == "seed 18446744073709551615"
+  })
+}
+
+test "a refused load prints only its reason" with scenarios {
+  with_program(() => {
+    write_file("games/good", "seed 7\n")
+    write_file("bad", concat(["seed 7\nwait\n\nstay", [0xff]]))
+    (arguments, reason) = each(
+      (
+        "bad",
+        "line 4: Give the seal one or two steps such as e or ne, a square such as g9, stay or drift.",
+      ),
+      ("missing", `"missing": no such file or folder`),
+      ("games", `"games": it's a folder`),
+      (
+        "games/good --seed 7",
+        "--load can't be used with --seed, since a record has its own (see --help)",
+      ),
+    )
+
+    expect run_command("--load {arguments}")
+      == scenarios.CommandResult { exit_code: 2, stderr: "floe: {reason}\n" }
+  })
+}

@@ -1,8 +1,13 @@
 // Keeps records in files.
 import io
+import ./notation
 import ./record { Record }
+import ./story
 
 const longest_name = 40
+const no_seed = "A record starts with its seed, as in: seed 7."
+
+pub data BadLine { number: Int, reason: Text }
 
 fn is_name(name: Str) -> Bool {
   1 <= name.size <= longest_name
@@ -30,3 +35,35 @@ pub fn save(name: Str, record: Record) -> Text {
 
   "Saved to {file}."
 }
+
+fn parse_seed(line: Str) -> u64? {
+  ["seed", number] = line.words().list() else return none
+  number.to_u64()
+}
+
+fn replay_line(edit loaded: Record, line: Str) {
+  if loaded.game().ending() is not none { fail record.Refusal.chase_over }
+  _ = loaded.play(notation.parse_turn(line, loaded.game()))
+}
+
+fn parse_record(text: Str) -> Record {
+  var found: Record? = none, number = 0
+
+  // Some Windows editors begin a file with a byte-order mark.
+  for written in text.trim_prefix("\u{feff}").split('\n') {
+    number += 1
+    line = written.trim().lower_ascii()
+    if line.is_empty() { continue }
+    if edit found is some(loaded) {
+      story.explaining(() => replay_line(edit loaded, line)) catch e {
+        fail BadLine { number, reason: e.reason }
+      }
+    } else {
+      found = Record.new(parse_seed(line) else fail BadLine { number, reason: no_seed })
+    }
+  }
+
+  found else fail BadLine { number: 1, reason: no_seed }
+}
+
+pub fn load(path: Path) -> Record { parse_record(io.read(path).utf8_lossy()) }

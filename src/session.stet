@@ -147,14 +147,5 @@ pub fn Session.answer(edit self, line: Str) -> List<Text> uses nothing {
   require not @is_over()
   claim if Session.obey failed _ { identical(self, old self) }
 
-  @obey(line.trim().lower_ascii()) catch e {
-    reason: Text = match e {
-      notation.Mistake(mistake) => mistake.message
-      pod.Refusal(refusal) => story.orca_refusal(refusal)
-      seal.Refusal(refusal) => story.seal_refusal(refusal)
-      record.Refusal(refusal) => story.record_refusal(refusal)
-    }
-
-    ["No. {reason}"]
-  }
+  story.explaining(() => @obey(line.trim().lower_ascii())) catch e { ["No. {e.reason}"] }
 }

@@ -2,6 +2,7 @@
 import ./game { Ending }
 import ./geometry { Square }
 import ./ice { Pack }
+import ./notation
 import ./pod { Orders, Pod, names }
 import ./record
 import ./seal
@@ -83,20 +84,20 @@ pub table ending_line(ending: Ending) -> Str {
   :splash => "SPLASH! The seal is in the water, and the orcas have won."
 }
 
-pub table record_refusal(refusal: record.Refusal) -> Str {
+table record_refusal(refusal: record.Refusal) -> Str {
   :nothing_to_undo => "There's nothing to undo."
   :nothing_to_redo => "There's nothing to redo."
   :chase_over      => "The chase is over."
 }
 
-pub table seal_refusal(refusal: seal.Refusal) -> Str {
+table seal_refusal(refusal: seal.Refusal) -> Str {
   :too_far      => "The seal can go only two steps in a turn."
   :no_footing   => "There's no ice there."
   :ridge_in_way => "A ridge is in the way. The seal has to stop on it first."
   :floe_stuck   => "The floe can't drift, as the ice is jammed against the shore."
 }
 
-pub fn orca_refusal(refusal: pod.Refusal) -> Text {
+fn orca_refusal(refusal: pod.Refusal) -> Text {
   name = names[refusal.orca]
   match refusal.obstacle {
     :too_far(to) => "{name} can't reach {to.name()}: a swim is at most {pod.swim_range} steps."
@@ -109,5 +110,23 @@ pub fn orca_refusal(refusal: pod.Refusal) -> Text {
     }
     :not_running => "{name} isn't on a long run."
     :crowded(square) => "Two orcas would end the turn at {square.name()}."
+  }
+}
+
+pub data Refused { reason: Text }
+
+// Makes the attempt, and if it's refused, fails with the reason in words.
+pub fn explaining<T>(
+  attempt: fn() -> T fails notation.Mistake | pod.Refusal | seal.Refusal | record.Refusal,
+) -> T {
+  attempt() catch e {
+    reason: Text = match e {
+      notation.Mistake(mistake) => mistake.message
+      pod.Refusal(refusal) => orca_refusal(refusal)
+      seal.Refusal(refusal) => seal_refusal(refusal)
+      record.Refusal(refusal) => record_refusal(refusal)
+    }
+
+    fail Refused { reason }
   }
 }
