@@ -165,3 +165,79 @@ test "a refused load prints only its reason" with scenarios {
       == scenarios.CommandResult { exit_code: 2, stderr: "floe: {reason}\n" }
   })
 }
+
+const undo_and_redo: Str = embed "../test/screens/undo_and_redo.txt"
+const long_run_saved: Str = embed "../test/screens/long_run_saved.txt"
+const long_run_loaded: Str = embed "../test/screens/long_run_loaded.txt"
+const lost_game_loaded: Str = embed "../test/screens/lost_game_loaded.txt"
+const save_names: Str = embed "../test/screens/save_names.txt"
+
+fn expect_screen(arguments: Str, input: Str, screen: Str) {
+  expect run_command(arguments, input: input) == scenarios.CommandResult { stdout: screen }
+}
+
+test "a splash is taken back and put back, and then another move is tried" with scenarios {
+  with_program(() => {
+    expect_screen(
+      "--play both --seed 7",
+      "undo\nxyz swim f3 g3 h3\nstay\nxyz run e 2\ne\nhint\nundo\nundo\n"
+        + "redo\nredo\nredo\nundo\nundo\ng7\nredo\nmoves\n",
+      undo_and_redo,
+    )
+  })
+}
+
+test "long runs last through undo, redo, a save and a load" with scenarios {
+  with_program(() => {
+    expect_screen(
+      "--play both --seed 4",
+      "xyz swim i1 j1 k1\ne\nyz run e 5\nstay\nwait\nundo\nx run e 7\nredo\nundo\nSAVE Long-Run\nquit\n",
+      long_run_saved,
+    )
+    expect_screen(
+      "--play both --load Long-Run.floe",
+      "wait\nmoves\nundo\nundo\nundo\nmoves\n",
+      long_run_loaded,
+    )
+  })
+}
+
+test "an edited record of a lost game loads, and the seal's move is taken back" with scenarios {
+  with_program(() => {
+    write_file(
+      "games/lost.txt",
+      "Seed 7\r\n\r\n  z swim h3, XY swim f3 g3 \r\nwait\r\nx run e 2, yz run e 2",
+    )
+    expect_screen(
+      "--play seal --load games/lost.txt",
+      "auto\nmoves\nundo\nundo\nredo\nmap\n",
+      lost_game_loaded,
+    )
+  })
+}
+
+test "a save needs a good name that no folder has" with scenarios {
+  with_program(() => {
+    write_file("taken.floe/keep.txt", "A folder has the name of the save.\n")
+    longest = "a".repeat(40)
+    expect_screen(
+      "--play both --seed 7",
+      "save\nsave ../up\nsave two words\nsave {longest}a\nsave taken\nsave {longest}\nmoves\n",
+      save_names,
+    )
+  })
+}
+
+test "an illegal turn, a turn after the ending or a command refuses the whole file" with scenarios {
+  with_program(() => {
+    (text, place) = each(
+      ("seed 7\nx run e 3\nstay\n\nx run e 4\nstay\n", "line 5"),
+      ("seed 7\nxyz swim f3 g3 h3\nstay\nxyz run e 2\nw\n", "line 5"),
+      ("seed 7\nwait\nauto\n", "line 3"),
+    )
+
+    write_file("bad.floe", text)
+    result = run_command("--play both --load bad.floe")
+    expect result.exit_code == 2 and result.stdout == "" and result.stderr.contains("{place}:")
+  })
+}

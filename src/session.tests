@@ -268,6 +268,8 @@ test "where a person's orders would sink the seal, so does the hint" {
   for line in [orders, advice] {
     expect session.answer("try {line}").has("That would be a splash. Nothing has moved yet.")
   }
+
+  expect session.answer(orders).ends_with([story.ending_line(:splash), game_over])
 }
 
 test "the seal's hint keeps off a square that a broken-off run could sink" {
