@@ -378,3 +378,66 @@ test "a person's turn that ended the chase is taken back alone" {
   expect session.answer("undo")[0] == "Took back 1 turn."
   expect session.game() == start
 }
+
+type Typed = turn(u64) | auto | undo | redo | nonsense
+
+// The model keeps only the lines that stand, and those that each undo took off.
+test "undo and redo match a plain model, and leave the game that the record gives" (
+  seed: u64,
+  players: Players,
+  steps: [Typed; 12],
+) {
+  if players == :neither { return }
+
+  var session = Session.new(Record.new(seed), players), undone = List<List<Text>>()
+  _ = session.advance()
+  var standing = copy session.answer("moves")[1..]
+  for step in steps {
+    match step {
+      :undo => {
+        answer = session.answer("undo")[0]
+        orcas_moved_last = standing.size % 2 == 1
+        count = if players == :both or orcas_moved_last == (players == :orcas) { 1 } else { 2 }
+        if count > standing.size {
+          expect answer == "No. There's nothing to undo."
+        } else {
+          expect answer.starts_with("Took back {count} turn")
+          undone.push(standing.split_off(standing.size - count))
+        }
+      }
+      :redo => {
+        answer = session.answer("redo")[0]
+        if undone.pop() is some(turns) {
+          expect answer.starts_with("Put back {turns.size} turn")
+          standing.append(turns)
+        } else {
+          expect answer == "No. There's nothing to redo."
+        }
+      }
+      else => {
+        line = line_for(step, session.game())
+        if not session.answer(line)[0].starts_with("No. ") {
+          longer = copy session.answer("moves")[1..]
+          expect longer.starts_with(standing) and longer.size > standing.size
+          standing = longer
+          undone.clear()
+        }
+      }
+    }
+
+    var retyped = Session.new(Record.new(seed), :both)
+    for line in standing { _ = retyped.answer(line) }
+    expect session.answer("moves") == ["seed {seed}"] + standing
+    expect session.game() == retyped.game() and session.answer("map") == retyped.answer("map")
+  }
+}
+
+fn line_for(step: Typed, position: Game) -> Text {
+  :turn(seed) = step else return if step == :auto { "auto" } else { "nonsense" }
+  var rng = random.new(seed)
+  if position.to_move == :seal {
+    return sketch.pick(edit rng, ["stay", "drift", "ee", "ne", "s"])
+  }
+
+  sketch.pick(edit rng, ["wait", "xyz swim f3 g3 h3", "xyz run e 2", "x run e 4", "xz run e 5"])
+}
