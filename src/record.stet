@@ -4,6 +4,8 @@ import ./layout
 import ./notation
 import ./waves { Impact }
 
+part record_rules
+
 pub type Refusal = nothing_to_undo | nothing_to_redo | chase_over
 
 pub type Record {
@@ -13,6 +15,12 @@ pub type Record {
   standing: Size = 0,
   before_undos: List<Size> = [],  // How many turns stood before each undo that can be reversed.
 }
+  // The first game is the seed's, and each of the others comes from a legal turn in the one before.
+  claim @games.size == @played.size + 1 and @standing <= @played.size
+  claim identical(@games[0], layout.new_game(@seed))
+  claim every n in 0..@played.size { leads_to(@games[n], @played[n], @games[n + 1]) }
+  claim every count in @before_undos { count <= @played.size }
+  claim every method { @seed == old @seed }
 
 pub fn Record.new(seed: u64) -> Record { Record { seed, games: [layout.new_game(seed)] } }
 
@@ -23,6 +31,10 @@ pub fn Record.turns(self) -> [Turn] { @played[..@standing] }
 // Returns what each of the turn's waves did.
 pub fn Record.play(edit self, turn: Turn) -> List<Impact> {
   claim if fails { identical(self, old self) }
+  claim succeeds == (after_turn((old self).game(), turn) is not none)
+  claim if succeeds {
+    @turns() == (old self).turns() + [turn] and @before_undos.is_empty()
+  }
 
   var next = copy @game()
   impacts = next.play(turn)
@@ -38,6 +50,17 @@ pub fn Record.play(edit self, turn: Turn) -> List<Impact> {
 // Takes back the latest turn of a person's side, and any after it. Returns how many that was.
 pub fn Record.undo(edit self, is_human: fn(Side) -> Bool) -> Int {
   claim if fails { identical(self, old self) }
+  claim succeeds == any turn in (old self).turns() { is_human(turn.side()) }
+  claim if succeeds {
+    @turns().is_prefix_of((old self).turns())
+      and result == old @standing - @standing
+      and result >= 1
+  }
+
+  // Of the turns that it takes back, the first is a person's, and no other is.
+  claim every n in @standing..old @standing {
+    is_human((old @played)[n].side()) == (n == @standing)
+  }
 
   before = @standing
   @standing =
@@ -50,6 +73,7 @@ pub fn Record.undo(edit self, is_human: fn(Side) -> Bool) -> Int {
 // Returns how many turns it put back.
 pub fn Record.redo(edit self) -> Int {
   claim if fails { identical(self, old self) }
+  claim fails == (old @before_undos).is_empty()
 
   before = @standing
   @standing = @before_undos.pop() else fail Refusal.nothing_to_redo

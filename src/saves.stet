@@ -23,6 +23,16 @@ pub fn name_asked(line: Str) -> Str? {
 
 // Returns the line to print.
 pub fn save(name: Str, record: Record) -> Text {
+  claim io.save.calls.size
+    == if 1 <= name.size <= 40
+        and every byte in name.bytes { byte is 'a'..='z' | 'A'..='Z' | '0'..='9' | '-' } {
+          1
+        } else {
+          0
+        }
+
+  claim never uses files except [io.save]
+
   if not is_name(name) {
     return "No. A name is 1 to {longest_name} letters, digits or hyphens."
   }
