@@ -37,7 +37,7 @@ These are beyond the rules in src/help.txt, which the game prints.
 - Case doesn't matter, and an empty line shows the map. `quit` or the end of input stops the game, with exit code 0.
 - The record is `seed N`, and then a line for each turn that stands, the computer's too, as `hint` would write it. An orca that breathed or tried to is named, and one that finished a long run isn't, so three that all finish are `wait`.
 - `undo` goes by the sides that people play now, whoever made the turn: a person, `auto` or a loaded file. Only playing a turn forgets what could be redone, and a save doesn't hold it.
-- `save` replaces an older save, and its name keeps its case. Spaces before the name don't matter. If writing fails, play goes on.
+- `save` replaces an older save, and its name keeps its case. Spaces before the name don't matter. If writing fails, the older save stays and play goes on. If the disk fails only after the new save has taken its place, that's told as a failure too.
 - `--load` takes any path and any `--play`. It counts the loaded turns without telling them, and then the computer moves if it's due.
 - In a loaded file, a turn may be written in any way that the prompt accepts, but a command isn't a turn. Case, blank lines, spaces around a line, Windows line endings and a byte-order mark don't matter.
 - A bad or missing seed line, an illegal turn or a turn after the ending refuses the whole file, with exit code 2, nothing on standard output, and the reason and the first bad line on standard error. Blank lines count, and an all-blank file fails at line 1. An unreadable file, or `--load` with `--seed`, is refused likewise, with no line number.

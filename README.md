@@ -8,10 +8,15 @@ breaking ice toward the shore. Play either side against the computer, or against
     tmp/main --play orcas --seed 7    # you steer the orcas, on a sea that you can play again
     tmp/main --play both              # two people at one keyboard
     tmp/main --play neither           # the computer plays a whole game
+    tmp/main --load night.floe        # resume a saved game, with any --play
 
 It reads and prints whole lines of UTF-8. Type `help` for the rules, which are in
 [src/help.txt](src/help.txt). `try MOVE` shows what a move would do, `hint` gives the computer's
 choice, and `auto` plays it.
+
+`undo` takes back your latest turn, even after the ending, and `redo` reverses that. `moves` prints
+the record, which is the seed and then a line for each turn. `save night` writes it to night.floe in
+the current folder. You can edit that file, and write its turns in any way that the prompt accepts.
 
 With `--play both --seed 7`, type `xyz swim f3 g3 h3` for the orcas, `stay` for the seal, and then
 `xyz run e 2`:
@@ -40,6 +45,7 @@ X f5  ●●●●○○ breath 4
 Y g5  ●●●●○○ breath 4
 Z h5  ●●●●○○ breath 4
 SPLASH! The seal is in the water, and the orcas have won.
+Game over. (undo | moves | save NAME | quit)
 ```
 
 ## What's proved
@@ -51,7 +57,8 @@ SPLASH! The seal is in the water, and the orcas have won.
 - An orca that stops to breathe gets all its breath back, or none if it's under the ice.
 - An orca with no order gives up its long run only if finishing it would make the turn illegal, and
   `wait` is always a legal turn for the orcas.
-- A line that's refused leaves the game as it was, and so do `try`, `hint`, `map` and `help`.
+- A line that's refused leaves the game as it was, and so do `try`, `hint`, `map`, `help` and
+  `moves`. None of them forgets what could be redone.
 
 **Waves**
 - A turn's waves are made of the runs that its orders finish. Runs share a wave only if they end
@@ -81,14 +88,26 @@ SPLASH! The seal is in the water, and the orcas have won.
 - If the seal has a move that's safe from one wave and the thaw, the computer plans such a move.
 - "One wave" means the only wave of its turn. Nothing is promised against two in one turn.
 
-Most of the claims' terms are in src/pod_rules.stet, src/wave_rules.stet and src/strike_rules.stet.
-They share with the code the size of the sea, its tests of whether a square is ice, water or shore
-and of how the chase has ended, and its helpers for the next square in a direction.
+**Taking back, saving and resuming**
+- After any undo, redo or load, the turns that stand are all legal, none follows the ending, and the
+  game is exactly what playing them from the seed gives. Writing those turns as lines, and reading
+  them back, is only tested.
+- An undo takes back just the latest turn of a person's side and those after it, and is refused
+  only if there's none. A redo straight after it restores everything. Playing a turn leaves nothing
+  to redo. Which sides count as a person's is only tested.
+- A save tries to write one file if its name is allowed, and none if it isn't. The compiler checks
+  that it can't change the game.
+
+Most of the claims' terms are in src/*_rules.stet. They share with the code the size of the sea, its
+tests of whether a square is ice, water or shore and of how the chase has ended, and its helpers for
+the next square in a direction. The record's claims lay out the sea and play each turn with the
+game's own code.
 
 ## What's checked as it runs
 The proofs cover the calls that return. That the program never crashes or hangs isn't proved. Its
 arithmetic and lookups are checked as it runs, and so are whose turn it is, and that each orca stays
-at sea with a breath from 0 to 6.
+at sea with a breath from 0 to 6. The limits in package.stet let it read any file, but save only to
+a name in the current folder that ends in .floe.
 
 ## What's only tested
 - Which ridges a wave flattens, which floes it pushes and how far, where a seal that survives ends
@@ -103,5 +122,8 @@ at sea with a breath from 0 to 6.
 - That the computer's moves are sensible. Against itself, it gets the seal ashore in about one game
   of three.
 - The seeded seas, the map, the reading of lines and the telling of each turn.
-- That a seed replays a game. The compiler does check that laying out a sea and answering a line use
-  no clock, outside chance or other input.
+- That every saved game loads, which files are refused, and what works after the ending.
+- That a save goes to the right file, follows no link, and leaves the old save or the new one after
+  a kill, a power cut or a disk fault.
+- That a seed replays a game. The compiler does check that laying out a sea and answering any line
+  but `save` use no clock, outside chance or other input.
