@@ -18,6 +18,7 @@ spec fn replayed(start: Game, turns: [Turn]) -> Game? {
   after_turn(try replayed(start, turns[..turns.size - 1]), last)
 }
 
+// The prover can do without this, but it shows why the next claim holds: one turn at a time.
 proof fn replays_to(record: Record, count: Size) {
   require count <= record.played.size
   claim replayed(record.games[0], record.played[..count]) is some(game)
