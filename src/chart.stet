@@ -1,7 +1,7 @@
 // Draws the part of the sea that the chase is in.
 import ./game { Game, thaw_round }
 import ./geometry { Direction, Square, row_name, sea_columns, sea_rows }
-import ./pod { Orca, full_breath, names }
+import ./pod { Orca, names }
 
 const view_columns = 24
 const shore_columns = 2
@@ -77,7 +77,7 @@ fn map_lines(game: Game) -> List<Text> {
 }
 
 fn orca_line(game: Game, name: Char, orca: Orca) -> Text {
-  breath = "●".repeat(orca.breath) + "○".repeat(full_breath - orca.breath)
+  breath = "●".repeat(orca.breath) + "○".repeat(game.full_breath - orca.breath)
   var line = "{name} {orca.at.name().pad_end(3)} {breath} breath {orca.breath}"
   if game.pack.has_ice(orca.at) { line.add(", under the ice") }
   if orca.charge is some(charge) {

@@ -1,3 +1,4 @@
+import ./layout
 import ./sketch { pack_of, pod_at, square }
 
 test "the map shows each kind of ice, the seal, and orcas in and under it" {
@@ -14,6 +15,16 @@ test "the map shows each kind of ice, the seal, and orcas in and under it" {
     Y b5  ●●●●●● breath 6, under the ice
     Z c4  ●○○○○○ breath 1, on a long run east to c6
     """
+}
+
+test "an orca has as many dots as a full breath, and breathing fills them" {
+  var game = layout.new_game(7, full_breath: 4)
+  _ = game.move_orcas([:run(:east, 3), :breathe, :breathe])
+  expect draw(game).has("X d4  ●○○○ breath 1")
+
+  game.move_seal(:go(game.seal))
+  _ = game.move_orcas([:breathe, :breathe, :breathe])
+  expect draw(game).has("X d4  ●●●● breath 4")
 }
 
 test "arrows show the rest of a long run" {

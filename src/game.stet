@@ -1,7 +1,7 @@
 // The state of a chase, and the two kinds of turn that change it.
 import ./geometry { Square, lies_ahead }
 import ./ice { Pack }
-import ./pod { Orders, Pod }
+import ./pod { FullBreath, Orders, Pod, max_breath }
 import ./seal
 import ./waves { Impact }
 
@@ -21,6 +21,7 @@ pub table Turn.side(self) -> Side {
 pub type Game {
   pub readonly pack: Pack,
   pub readonly pod: Pod,
+  pub readonly full_breath: FullBreath = max_breath,
   pub readonly seal: Square,
   pub readonly to_move: Side = :orcas,
   pub readonly round: Int = 1,
@@ -29,10 +30,15 @@ pub type Game {
   claim 1 <= @round <= 50
   claim pod.are_apart(@pod)
 
-pub fn Game.new(take pack: Pack, orcas: Pod, seal_at: Square) -> Game {
+pub fn Game.new(
+  take pack: Pack,
+  orcas: Pod,
+  seal_at: Square,
+  full_breath: FullBreath = max_breath,
+) -> Game {
   proved require pod.are_apart(orcas)
 
-  Game { pack, pod: orcas, seal: seal_at }
+  Game { pack, pod: orcas, full_breath, seal: seal_at }
 }
 
 pub fn Game.ending(self) -> Ending? {
@@ -61,7 +67,10 @@ pub fn Game.move_orcas(edit self, orders: Orders) -> List<Impact> {
   claim if succeeds { @to_move == :seal and @round == old @round }
   claim if succeeds { pod.is_within_breath(old @pod, orders) }
   claim if succeeds { pod.all_pay_their_way(old @pod, orders, @pod) }
-  claim if succeeds { pod.breathe_only_in_water(old @pod, orders, old @pack, @pod) }
+  claim if succeeds {
+    pod.breathe_only_in_water(old @pod, orders, old @pack, @full_breath, @pod)
+  }
+
   claim @pack.squares.size <= (old @pack).squares.size
   claim ice.loses_only_weak_ice(old @pack, @pack)
   claim if succeeds and result.all(impact => impact.cracked_lines == 0) {
@@ -99,7 +108,7 @@ pub fn Game.move_orcas(edit self, orders: Orders) -> List<Impact> {
       and any waves.Wave.strike(_, pack) returned last { last == impact and identical(pack, @pack) }
   }
 
-  finishes = pod.obey(edit @pod, orders, @pack)
+  finishes = pod.obey(edit @pod, orders, @pack, @full_breath)
   var impacts = List<Impact>()
   for wave in waves.combine(finishes) {
     invariant every done in impacts {

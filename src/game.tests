@@ -6,10 +6,16 @@ import ./pod { Order }
 import ./sketch { pack_of, pick, pod_at, square }
 import ./skirmish
 
-pub fn seal_to_move(take pack: Pack, orcas: Pod, seal_at: Square, round: Int = 1) -> Game {
+pub fn seal_to_move(
+  take pack: Pack,
+  orcas: Pod,
+  seal_at: Square,
+  round: Int = 1,
+  full_breath: FullBreath = 6,
+) -> Game {
   require 1 <= round <= 50
 
-  Game { pack, pod: orcas, seal: seal_at, to_move: :seal, round }
+  Game { pack, pod: orcas, full_breath, seal: seal_at, to_move: :seal, round }
 }
 
 // A game in which the seal is to move.

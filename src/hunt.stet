@@ -3,7 +3,7 @@ import random
 import ./game { Ending, Game }
 import ./geometry { Direction, Square }
 import ./pod {
-  Order, Orders, all_breathe, full_breath, pod_size, run_speed, shortest_run, swim_range,
+  Order, Orders, all_breathe, max_breath, pod_size, run_speed, shortest_run, swim_range,
 }
 import ./prospects { Routes, exposure, strikes }
 import ./seal
@@ -58,7 +58,7 @@ fn line_ups_at(game: Game, places: [Square]) -> List<Orders> {
 fn breath_gained(game: Game, orders: Orders) -> Int {
   var total = 0
   for index, orca in game.pod {
-    if orders[index] == :breathe { total += full_breath - orca.breath }
+    if orders[index] == :breathe { total += max_breath - orca.breath }
   }
 
   total

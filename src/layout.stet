@@ -3,7 +3,7 @@ import random { Rng }
 import ./game { Game }
 import ./geometry { Direction, Square, sea_columns, sea_rows }
 import ./ice { Pack }
-import ./pod { Orca }
+import ./pod { FullBreath, Orca, max_breath }
 
 const seal_start = Square { column: 7, row: 6 }
 const first_ice_column = 4  // The orcas start in the open water to the west of this.
@@ -92,9 +92,11 @@ fn add_trail(edit pack: Pack, edit rng: Rng, start: Plot) {
   }
 }
 
-fn orca_in_row(row: Int) -> Orca { Orca { at: Square { column: 0, row } } }
+fn orca_in_row(row: Int, breath: FullBreath) -> Orca {
+  Orca { at: Square { column: 0, row }, breath }
+}
 
-pub fn new_game(seed: u64) -> Game uses nothing {
+pub fn new_game(seed: u64, full_breath: FullBreath = max_breath) -> Game uses nothing {
   var rng = random.new(seed), pack = Pack.new()
   home = Plot { corner: seal_start.step(:west, 2).step(:north, 2), width: 7, height: 5 }
   home.add_floe(edit pack, edit rng)
@@ -106,5 +108,6 @@ pub fn new_game(seed: u64) -> Game uses nothing {
     if plot.is_clear(pack, gap: rng.between(1, 2)) { plot.add_floe(edit pack, edit rng) }
   }
 
-  Game.new(pack, [orca_in_row(3), orca_in_row(6), orca_in_row(9)], seal_start)
+  orcas = [orca_in_row(3, full_breath), orca_in_row(6, full_breath), orca_in_row(9, full_breath)]
+  Game.new(pack, orcas, seal_start, full_breath)
 }

@@ -11,6 +11,18 @@ test "the seal starts on ice, and the orcas in open water" (seed: u64) {
   expect start.pod.all(orca => start.pack.is_open_water(orca.at))
 }
 
+test "a handicap changes only the breath that the orcas start with" (
+  seed: u64,
+  full_breath: FullBreath,
+) {
+  usual = new_game(seed)
+  start = new_game(seed, full_breath)
+  expect start.pack == usual.pack and start.seal == usual.seal
+  for index, orca in start.pod {
+    expect orca == Orca { ..usual.pod[index], breath: full_breath }
+  }
+}
+
 test "every weak line splits its floe" (seed: u64) {
   var pack = copy new_game(seed).pack
   expect pack.squares.any((_, ice) => ice == :weak)

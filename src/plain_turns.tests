@@ -6,10 +6,15 @@ import ./plain_waves { Damage, Sea, Swell, ahead, around, beside, in_order, is_l
 import ./pod { Charge, Orca, Order, Orders, Pod }
 import ./seal { Move }
 
-pub data Chase { sea: Sea, pod: Pod, round: Int }
+pub data Chase { sea: Sea, pod: Pod, full_breath: Int, round: Int }
 
 pub fn Chase.of(game: Game) -> Chase {
-  Chase { sea: Sea { ice: game.pack.squares, seal: game.seal }, pod: game.pod, round: game.round }
+  Chase {
+    sea: Sea { ice: game.pack.squares, seal: game.seal },
+    pod: game.pod,
+    full_breath: game.full_breath,
+    round: game.round,
+  }
 }
 
 pub fn Chase.ending(self) -> Ending? {
@@ -33,7 +38,9 @@ fn end_of_run(at: Square, breath: Int, direction: Direction, height: Int) -> Dee
 pub fn Chase.deed(self, orca: Orca, order: Order) -> Deed? {
   Orca { at, breath, charge } = orca
   match order {
-    :breathe => Deed { orca: Orca { at, breath: if @is_water(at) { 6 } else { breath } } }
+    :breathe => Deed {
+      orca: Orca { at, breath: if @is_water(at) { @full_breath } else { breath } },
+    }
     :swim(to) => {
       steps = (to.column - at.column).abs() + (to.row - at.row).abs()
       if steps <= 5 and @is_water(to) { Deed { orca: Orca { at: to, breath } } } else { none }

@@ -7,18 +7,21 @@ part pod_rules
 
 pub const pod_size = 3
 pub const names: [Char; pod_size] = ['X', 'Y', 'Z']
-pub const full_breath = 6  // A run costs one breath for each square.
+pub const max_breath = 6  // A run costs one breath for each square.
 pub const swim_range = 5
 pub const shortest_run = 2
 pub const run_speed = 3  // A run that's longer than this takes two turns.
 
-pub type Breath = Int where 0 <= it <= full_breath
+pub type Breath = Int where 0 <= it <= max_breath
+
+// What the orcas start a chase with, and get back by breathing. Less than the most is a handicap.
+pub type FullBreath = Int where shortest_run <= it <= max_breath
 
 // What's left of a long run after its first turn.
 pub data Charge { direction: Direction, squares_left: Int }
-  where 1 <= squares_left <= full_breath - run_speed
+  where 1 <= squares_left <= max_breath - run_speed
 
-pub data Orca { at: Square, breath: Breath = full_breath, charge: Charge? = none }
+pub data Orca { at: Square, breath: Breath = max_breath, charge: Charge? = none }
   where at.is_at_sea()
 
 pub type Pod = [Orca; pod_size]
@@ -167,7 +170,7 @@ pub fn Orca.finish(self, order: Order) -> Finish? {
   }
 }
 
-fn Orca.obey(edit self, order: Order, pack: Pack) {
+fn Orca.obey(edit self, order: Order, pack: Pack, full_breath: FullBreath) {
   @at = @destination(order)
   @charge = none
   match order {
@@ -183,7 +186,7 @@ fn Orca.obey(edit self, order: Order, pack: Pack) {
 }
 
 // Carries out one turn's orders, and returns the runs that finish in it.
-pub fn obey(edit pod: Pod, orders: Orders, pack: Pack) -> List<Finish> {
+pub fn obey(edit pod: Pod, orders: Orders, pack: Pack, full_breath: FullBreath) -> List<Finish> {
   claim fails == (refusal(old pod, orders, pack) is not none)
   claim if fails { pod == old pod }
   claim if succeeds {
@@ -194,7 +197,9 @@ pub fn obey(edit pod: Pod, orders: Orders, pack: Pack) -> List<Finish> {
 
   claim fails == not are_legal(old pod, orders, pack)
   claim if succeeds { all_pay_their_way(old pod, orders, pod) and are_apart(pod) }
-  claim if succeeds { breathe_only_in_water(old pod, orders, pack, pod) }
+  claim if succeeds {
+    breathe_only_in_water(old pod, orders, pack, full_breath, pod)
+  }
 
   // Only an orca that ends a run in this turn makes a wave, from where and how it ended.
   claim if succeeds {
@@ -214,7 +219,7 @@ pub fn obey(edit pod: Pod, orders: Orders, pack: Pack) -> List<Finish> {
   var finishes = List<Finish>()
   for index in 0..pod_size {
     if pod[index].finish(orders[index]) is some(finish) { finishes.push(finish) }
-    pod[index].obey(orders[index], pack)
+    pod[index].obey(orders[index], pack, full_breath)
   }
 
   finishes

@@ -2,7 +2,7 @@ import ./sketch { pack_of, pod_at, square }
 import ./waves
 
 fn heights(edit pod: Pod, orders: Orders) -> List<Int> {
-  waves.combine(obey(edit pod, orders, Pack.new())).map(wave => wave.height())
+  waves.combine(obey(edit pod, orders, Pack.new(), 6)).map(wave => wave.height())
 }
 
 test "a run costs its length in breath, and a turn of breathing restores it all" {
@@ -44,9 +44,9 @@ test "an orca can swim under ice, but can't breathe there" {
   var pod = pod_at("a1", "b1", "c1")
   pod[0].breath = 1
   pack = pack_of(["####"])
-  _ = obey(edit pod, [:breathe, :breathe, :breathe], pack)
+  _ = obey(edit pod, [:breathe, :breathe, :breathe], pack, 6)
   expect pod[0].breath == 1
-  _ = obey(edit pod, [:swim(square("a5")), :breathe, :breathe], pack)
+  _ = obey(edit pod, [:swim(square("a5")), :breathe, :breathe], pack, 6)
   expect pod[0].at == square("a5")
 }
 
@@ -67,8 +67,8 @@ test "a bad order is refused, and no orca moves" {
   var pod = pod_at("a1", "b1", "c1")
   pod[2].breath = 4
   before = pod
-  expect obey(edit pod, [:run(:east, 2), :breathe, order], pack_of([
-    "", "", "...#",
-  ])) fails Refusal { orca: 2, obstacle }
+  pack = pack_of(["", "", "...#"])
+  orders: Orders = [:run(:east, 2), :breathe, order]
+  expect obey(edit pod, orders, pack, 6) fails Refusal { orca: 2, obstacle }
   expect pod == before
 }

@@ -128,11 +128,17 @@ pub spec fn all_pay_their_way(before: Pod, orders: Orders, after: Pod) -> Bool {
   every i in 0..pod_size { pays_its_way(before[i], orders[i], after[i]) }
 }
 
-// An orca that stops to breathe gets all its breath back, or none of it if it's under the ice.
-pub spec fn breathe_only_in_water(before: Pod, orders: Orders, pack: Pack, after: Pod) -> Bool {
+// An orca that stops to breathe goes back up to a full breath, unless it's under the ice.
+pub spec fn breathe_only_in_water(
+  before: Pod,
+  orders: Orders,
+  pack: Pack,
+  full_breath: Int,
+  after: Pod,
+) -> Bool {
   every i in 0..pod_size {
     if orders[i] == :breathe {
-      after[i].breath == if pack.has_ice(before[i].at) { before[i].breath } else { 6 }
+      after[i].breath == if pack.has_ice(before[i].at) { before[i].breath } else { full_breath }
     }
   }
 }

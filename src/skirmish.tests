@@ -5,7 +5,7 @@ import ./game { Game }
 import ./geometry { Direction, Square }
 import ./plain_turns { Chase, Deed, swells_of }
 import ./plain_waves { Swell }
-import ./pod { Orca, Order, full_breath }
+import ./pod { Orca, Order }
 import ./sketch { pick, ragged_ice }
 
 // Three swims stand for all swims. A swimmer matters only for the square that it takes, and the
@@ -66,6 +66,9 @@ pub fn draw(seed: u64) -> Game {
   pack = ragged_ice(edit rng, seal_at)
   rng.shuffle(edit places)
   var orcas = [Orca { at: places[0] }, Orca { at: places[1] }, Orca { at: places[2] }]
+
+  // Half of the fights have a handicap.
+  full_breath = if rng.chance(0.5) { rng.between(2, 5) } else { 6 }
   for edit orca in orcas {
     orca.breath = rng.between(2, full_breath)
     if rng.chance(0.4) {
@@ -76,5 +79,5 @@ pub fn draw(seed: u64) -> Game {
   // In half of the fights, the thaw is about to reach the seal or the ice beside it.
   thaw_rounds = (seal_at.column + rng.between(0, 2)) / game.thaw_speed
   round = pick(edit rng, [1, game.thaw_round - 1 + thaw_rounds])
-  game.seal_to_move(pack, orcas, seal_at, round)
+  game.seal_to_move(pack, orcas, seal_at, round, full_breath)
 }
