@@ -2,9 +2,7 @@
 import random
 import ./game { Ending, Game }
 import ./geometry { Direction, Square }
-import ./pod {
-  Order, Orders, all_breathe, max_breath, pod_size, run_speed, shortest_run, swim_range,
-}
+import ./pod { Order, Orders, all_breathe, pod_size, run_speed, shortest_run, swim_range }
 import ./prospects { Routes, exposure, strikes }
 import ./seal
 import ./waves
@@ -58,7 +56,7 @@ fn line_ups_at(game: Game, places: [Square]) -> List<Orders> {
 fn breath_gained(game: Game, orders: Orders) -> Int {
   var total = 0
   for index, orca in game.pod {
-    if orders[index] == :breathe { total += max_breath - orca.breath }
+    if orders[index] == :breathe { total += game.full_breath - orca.breath }
   }
 
   total
@@ -119,7 +117,7 @@ fn approach(game: Game, index: Int, goal: Square, orders: Orders) -> Order {
 // Has the orcas with nothing to do catch up, if they're more than `slack` steps from `goal`.
 fn with_followers(game: Game, take orders: Orders, goal: Square, slack: Int) -> Orders {
   for index, orca in game.pod {
-    needs_air = orca.breath < run_speed and game.pack.is_open_water(orca.at)
+    needs_air = orca.breath < min(run_speed, game.full_breath) and game.pack.is_open_water(orca.at)
     if orders[index] == :breathe and not needs_air and orca.at.distance(goal) > slack {
       orders[index] = approach(game, index, goal, orders)
     }

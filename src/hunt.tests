@@ -4,8 +4,8 @@ import ./sketch { pack_of, pod_at, square }
 import ./skirmish
 
 // A seal in the middle of a small floe, with open water all round.
-fn small_floe(orcas: pod.Pod) -> Game {
-  Game.new(pack_of(["", "", "", "", "", "##", "##", "##"], 12), orcas, square("g12"))
+fn small_floe(orcas: pod.Pod, full_breath: pod.FullBreath = 6) -> Game {
+  Game.new(pack_of(["", "", "", "", "", "##", "##", "##"], 12), orcas, square("g12"), full_breath)
 }
 
 test "orcas that are lined up run together, and sink the seal" {
@@ -26,6 +26,19 @@ test "orcas that are out of breath rest before they run" {
   var orcas = pod_at("f7", "g7", "h7")
   for edit orca in orcas { orca.breath = 1 }
   expect plan(small_floe(orcas)) == [:breathe, :breathe, :breathe]
+}
+
+test "rested orcas catch up with a far-off seal, however small a full breath is" {
+  full_breath = each(2..=6)
+  var orcas = pod_at("f35", "g35", "h35")
+  for edit orca in orcas { orca.breath = full_breath }
+  expect plan(small_floe(orcas, full_breath)).all(order => order is :swim(to) and to.column < 34)
+}
+
+test "a line-up counts only the breath that an orca would really get back" {
+  var orcas = pod_at("f7", "g7", "h7")
+  for index, breath in [1, 3, 4] { orcas[index].breath = breath }
+  expect breath_gained(small_floe(orcas, full_breath: 4), all_breathe) == 3 + 1 + 0
 }
 
 test "with any breath, the plan is within it" (breaths: [pod.Breath; 3]) {
