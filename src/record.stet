@@ -1,7 +1,8 @@
-// The record of a chase: its seed, its turns, and the game as each turn left it.
+// The record of a chase: its seed and full breath, its turns, and the game as each turn left it.
 import ./game { Game, Side, Turn }
 import ./layout
 import ./notation
+import ./pod { FullBreath, max_breath }
 import ./waves { Impact }
 
 part record_rules
@@ -10,6 +11,7 @@ pub type Refusal = nothing_to_undo | nothing_to_redo | chase_over
 
 pub type Record {
   pub readonly seed: u64,
+  full_breath: FullBreath,
   played: List<Turn> = [],  // The turns that stand, and then those that could be redone.
   games: List<Game>,        // `games[n]` is the game after n of those turns.
   standing: Size = 0,
@@ -17,12 +19,14 @@ pub type Record {
 }
   // The first game is the seed's, and each of the others comes from a legal turn in the one before.
   claim @games.size == @played.size + 1 and @standing <= @played.size
-  claim identical(@games[0], layout.new_game(@seed))
+  claim identical(@games[0], layout.new_game(@seed, @full_breath))
   claim every n in 0..@played.size { leads_to(@games[n], @played[n], @games[n + 1]) }
   claim every count in @before_undos { count <= @played.size }
-  claim every method { @seed == old @seed }
+  claim every method { @seed == old @seed and @full_breath == old @full_breath }
 
-pub fn Record.new(seed: u64) -> Record { Record { seed, games: [layout.new_game(seed)] } }
+pub fn Record.new(seed: u64, full_breath: FullBreath = max_breath) -> Record {
+  Record { seed, full_breath, games: [layout.new_game(seed, full_breath)] }
+}
 
 pub fn Record.game(self) -> read Game { @games[@standing] }
 
@@ -81,7 +85,8 @@ pub fn Record.redo(edit self) -> Int {
 }
 
 pub fn Record.lines(self) -> List<Text> {
-  var lines: List<Text> = ["seed {@seed}"]
+  handicap = if @full_breath < max_breath { " breath {@full_breath}" } else { "" }
+  var lines: List<Text> = ["seed {@seed}{handicap}"]
   for index, turn in @turns() { lines.push(notation.turn_text(turn, @games[index])) }
   lines
 }

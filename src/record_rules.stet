@@ -29,7 +29,7 @@ proof fn replays_to(record: Record, count: Size) {
 
 // However a record came about, its turns are legal, and playing them from its seed gives its game.
 pub proof fn game_is_the_record_replayed(record: Record) {
-  claim replayed(layout.new_game(record.seed), record.turns()) is some(game)
+  claim replayed(layout.new_game(record.seed, record.full_breath), record.turns()) is some(game)
     and identical(game, record.game())
 
   replays_to(record, record.standing)

@@ -1,11 +1,13 @@
 // Keeps records in files.
 import io
 import ./notation
+import ./pod { FullBreath }
 import ./record { Record }
 import ./story
 
 const longest_name = 40
 const no_seed = "A record starts with its seed, as in: seed 7."
+const bad_breath = "A full breath is a whole number from 2 to 6, as in: seed 7 breath 4."
 
 pub data BadLine { number: Int, reason: Text }
 
@@ -46,9 +48,25 @@ pub fn save(name: Str, record: Record) -> Text {
   "Saved to {file}."
 }
 
-fn parse_seed(line: Str) -> u64? {
-  ["seed", number] = line.words().list() else return none
+fn parse_seed(words: [Str]) -> u64? {
+  ["seed", number] = words else return none
   number.to_u64()
+}
+
+fn parse_breath(words: [Str]) -> FullBreath? {
+  ["breath", number] = words else return none
+  FullBreath.of(try number.to_int())
+}
+
+// A record's first line gives its seed, and then its full breath if it has a handicap.
+fn parse_start(line: Str, number: Int) -> Record {
+  words = line.words().list()
+  breath_at = words.find("breath") else words.size
+  seed = parse_seed(words[..breath_at]) else fail BadLine { number, reason: no_seed }
+  if breath_at == words.size { return Record.new(seed) }
+
+  full_breath = parse_breath(words[breath_at..]) else fail BadLine { number, reason: bad_breath }
+  Record.new(seed, full_breath)
 }
 
 fn replay_line(edit loaded: Record, line: Str) {
@@ -69,7 +87,7 @@ fn parse_record(text: Str) -> Record {
         fail BadLine { number, reason: e.reason }
       }
     } else {
-      found = Record.new(parse_seed(line) else fail BadLine { number, reason: no_seed })
+      found = parse_start(line, number)
     }
   }
 

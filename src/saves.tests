@@ -21,10 +21,37 @@ test "a bad or missing seed is refused at its line" {
     ("seed7", 1),
     ("\nseed -1", 2),
     ("seed 7 8", 1),
+    ("breath 4 seed 7", 1),
     ("seed 18446744073709551616", 1),
   )
 
   expect parse_record(text) fails BadLine { number, reason: no_seed }
+}
+
+test "a record gives its full breath after its seed, unless that's 6" {
+  (text, written, full_breath) = each(
+    ("seed 7", "seed 7", 6),
+    ("seed 7 breath 6", "seed 7", 6),
+    ("seed 7 breath 5", "seed 7 breath 5", 5),
+    (" Seed 7 \t BREATH 2 \r\n", "seed 7 breath 2", 2),
+  )
+
+  loaded = parse_record(text)
+  expect loaded.lines() == [written] and loaded.game().full_breath == full_breath
+}
+
+test "a bad full breath is refused at its line" {
+  breath = each("", "1", "7", "-4", "two", "4 4", "4 breath 4", "18446744073709551620")
+  expect parse_record("\nseed 7 breath {breath}") fails BadLine { number: 2, reason: bad_breath }
+}
+
+test "a file can't outrun its handicap, or change it" {
+  expect parse_record("seed 7 breath 4\nwait\nstay\nx run e 5") fails BadLine {
+    number: 4,
+    reason: "X can't run 5 with a breath of 4.",
+  }
+
+  expect parse_record("seed 7 breath 4\nbreath 6") fails BadLine { number: 2, .. }
 }
 
 test "a command or a second seed isn't a turn" {
@@ -56,8 +83,11 @@ test "the first illegal turn is refused with the prompt's reason" {
   expect parse_record("seed 7\n{turns}") fails BadLine { number, reason }
 }
 
-test "the record of a drawn chase loads as the same turns and games" (seed: u64) {
-  var rng = random.new(seed), played = Record.new(seed)
+test "the record of a drawn chase loads as the same turns and games" (
+  seed: u64,
+  full_breath: FullBreath,
+) {
+  var rng = random.new(seed), played = Record.new(seed, full_breath)
   while played.game().ending() is none {
     now = played.game()
     turn: Turn = match now.to_move {

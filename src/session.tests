@@ -384,12 +384,14 @@ type Typed = turn(u64) | auto | undo | redo | nonsense
 // The model keeps only the lines that stand, and those that each undo took off.
 test "undo and redo match a plain model, and leave the game that the record gives" (
   seed: u64,
+  full_breath: pod.FullBreath,
   players: Players,
   steps: [Typed; 12],
 ) {
   if players == :neither { return }
 
-  var session = Session.new(Record.new(seed), players), undone = List<List<Text>>()
+  heading = if full_breath == 6 { "seed {seed}" } else { "seed {seed} breath {full_breath}" }
+  var session = Session.new(Record.new(seed, full_breath), players), undone = List<List<Text>>()
   _ = session.advance()
   var standing = copy session.answer("moves")[1..]
   for step in steps {
@@ -425,9 +427,9 @@ test "undo and redo match a plain model, and leave the game that the record give
       }
     }
 
-    var retyped = Session.new(Record.new(seed), :both)
+    var retyped = Session.new(Record.new(seed, full_breath), :both)
     for line in standing { _ = retyped.answer(line) }
-    expect session.answer("moves") == ["seed {seed}"] + standing
+    expect session.answer("moves") == [heading] + standing
     expect session.game() == retyped.game() and session.answer("map") == retyped.answer("map")
   }
 }
