@@ -21,6 +21,10 @@ THE ORCAS take all their orders on one line, such as: xy run e 3, z swim f4
 A line that puts another orca on the last square of a long run is accepted, and
 breaks that run off.
 
+AS A HANDICAP, start the game with --breath N, where N is from 2 to 6. A full
+breath is then N, in place of 6, for the whole chase, and a save keeps it. Runs
+cost the same, so with 2 or 3 there are no long runs.
+
 WAVES combine when orcas finish in the same turn, side by side, facing the same
 way. A wave rolls 4 squares on, in their lanes and one more on each side.
   - A ridge takes 2 off its height, for the ridge's square and those behind it.
@@ -35,7 +39,7 @@ AT ANY TURN
   hint, auto      See the computer's choice, or have it played for you.
   undo            Take back your latest turn, and the computer's reply.
   redo            Reverse an undo, unless a turn has been played since.
-  moves           See the record: the seed, and then each turn that stands.
+  moves           See the record: the seed, any handicap, each turn that stands.
   save NAME       Write the record to NAME.floe, replacing any older one. A name
                   is 1 to 40 letters, digits or hyphens. To resume it, start the
                   game with --load NAME.floe.

@@ -1,6 +1,7 @@
 import cli
 import io
 import system
+import ./pod { FullBreath, max_breath }
 import ./record { Record }
 import ./saves
 import ./session { Players, Session }
@@ -10,11 +11,17 @@ import ./story
 data Options {
   play: Players = :seal,  // the side that you play
   seed: u64?,             // lay out the same sea as an earlier game
+  breath: FullBreath?,    // handicap the orcas with a full breath of N in place of 6
   load: cli.AnyText?,     // resume a saved game
-} where seed is none or load is none, "--load can't be used with --seed, since a record has its own"
+}
+  where seed is none or load is none,
+    "--load can't be used with --seed, since a record has its own",
+    breath is none or load is none, "--load can't be used with --breath, since a record has its own"
 
 // `load` isn't a cli.File, which would refuse a save whose name starts with a hyphen.
-Options is cli.Cli { play as "--play", seed as "--seed N", load as "--load FILE" }
+Options is cli.Cli {
+  play as "--play", seed as "--seed N", breath as "--breath N", load as "--load FILE"
+}
 
 fn print_lines(lines: [Text]) {
   for line in lines { Console.print(line) }
@@ -31,7 +38,7 @@ fn main() -> u8 {
       }
     }
   } else {
-    Record.new(options.seed else u64(Random.below(1_000_000)))
+    Record.new(options.seed else u64(Random.below(1_000_000)), options.breath else max_breath)
   }
 
   Console.print("Waves Against the Floe, seed {start.seed}.")

@@ -31,6 +31,25 @@ test "a bad option is refused" with scenarios {
   })
 }
 
+test "a breath that isn't a whole number from 2 to 6 is refused by name" with scenarios {
+  with_program(() => {
+    breath = each("1", "7", "two", "0", "-4", "4.5", "18446744073709551620", "")
+    result = run_command("--play both --seed 7 --breath {breath}")
+    expect result.exit_code == 2 and result.stdout == "" and result.stderr.contains("--breath")
+  })
+}
+
+test "a handicap holds whoever plays, and a breath of 6 is no handicap" with scenarios {
+  with_program(() => {
+    arguments = "--seed 4 --play {each(Players.all).name}"
+    expect run_command("{arguments} --breath 6", input: "auto\nmoves\n")
+      == run_command(arguments, input: "auto\nmoves\n")
+
+    printed = run_command("{arguments} --breath 3", input: "auto\n").stdout
+    expect printed.contains(" ●●● breath 3") and not printed.contains("●●●●")
+  })
+}
+
 test "the computer plays both sides to the end, with no input" with scenarios {
   with_program(() => {
     result = run_command("--play neither --seed 4")
@@ -126,6 +145,17 @@ test "a loaded game goes on as if its last turn had just been played" with scena
   })
 }
 
+test "a saved chase resumes with its handicap" with scenarios {
+  with_program(() => {
+    _ = run_command("--play both --seed 7 --breath 4", input: "x run e 3\nstay\nsave a\n")
+    expect read_file("a.floe") == "seed 7 breath 4\nx run e 3, yz breathe\nstay\n"
+
+    lines = run_command("--play both --load a.floe", input: "wait\n").stdout.lines()
+    expect lines.filter(line => line.starts_with("X d4"))
+      == ["X d4  ●○○○ breath 1", "X d4  ●●●● breath 4"]
+  })
+}
+
 test "the computer finishes a loaded game, or shows its ending, and reads nothing" with scenarios {
   with_program(() => {
     write_file("a", "seed 7\nxyz swim f3 g3 h3\nstay\n{each("", "xyz run e 2")}")
@@ -158,6 +188,10 @@ test "a refused load prints only its reason" with scenarios {
       (
         "games/good --seed 7",
         "--load can't be used with --seed, since a record has its own (see --help)",
+      ),
+      (
+        "games/good --breath 4",
+        "--load can't be used with --breath, since a record has its own (see --help)",
       ),
     )
 
