@@ -205,6 +205,11 @@ const long_run_saved: Str = embed "../test/screens/long_run_saved.txt"
 const long_run_loaded: Str = embed "../test/screens/long_run_loaded.txt"
 const lost_game_loaded: Str = embed "../test/screens/lost_game_loaded.txt"
 const save_names: Str = embed "../test/screens/save_names.txt"
+const breath_2: Str = embed "../test/screens/breath_2.txt"
+const breath_3: Str = embed "../test/screens/breath_3.txt"
+const breath_4: Str = embed "../test/screens/breath_4.txt"
+const breath_5: Str = embed "../test/screens/breath_5.txt"
+const breath_6: Str = embed "../test/screens/breath_6.txt"
 
 fn expect_screen(arguments: Str, input: Str, screen: Str) {
   expect run_command(arguments, input: input) == scenarios.CommandResult { stdout: screen }
@@ -273,5 +278,43 @@ test "an illegal turn, a turn after the ending or a command refuses the whole fi
     write_file("bad.floe", text)
     result = run_command("--play both --load bad.floe")
     expect result.exit_code == 2 and result.stdout == "" and result.stderr.contains("{place}:")
+  })
+}
+
+test "with a breath of 4, an orca can't run 5, and breathes back up to 4" with scenarios {
+  with_program(() => {
+    expect_screen(
+      "--play both --seed 7 --breath 4",
+      "x run e 5\nx run e 3\nstay\nx run w 2\nx breathe\n",
+      breath_4,
+    )
+  })
+}
+
+test "with a breath of 3, there are no long runs, but short ones still sink the seal"
+    with scenarios {
+  with_program(() => {
+    expect_screen(
+      "--play both --seed 7 --breath 3",
+      "x run e 4\nxyz swim f3 g3 h3\nstay\nxyz run e 2\n",
+      breath_3,
+    )
+  })
+}
+
+test "with a breath of 5, a long run can take it all" with scenarios {
+  with_program(() => {
+    expect_screen(
+      "--play both --seed 4 --breath 5",
+      "xyz swim i1 j1 k1\ne\nyz run e 6\nyz run e 5\nee\nwait\nstay\nwait\n",
+      breath_5,
+    )
+  })
+}
+
+test "with a breath of 2, the warning leaves out what only a longer run could sink" with scenarios {
+  with_program(() => {
+    expect_screen("--play both --seed 23 --breath 2", "xyz swim f2 g2 h2\n", breath_2)
+    expect_screen("--play both --seed 23 --breath 6", "xyz swim f2 g2 h2\n", breath_6)
   })
 }

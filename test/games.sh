@@ -22,6 +22,15 @@ for ending in SHORE SPLASH; do
   [ "$(grep -c "^$ending" endings)" -ge 10 ] || { echo "too few games ended in $ending"; exit 1; }
 done
 
+# They end with any handicap too, and no orca is shown with more than a full breath.
+for breath in 2 3 4 5; do
+  for seed in $(seq 1 5); do
+    "$PROGRAM" --play neither --seed "$seed" --breath "$breath" < /dev/null > out
+    expect_ending out "seed $seed with a breath of $breath"
+    [ "$(grep -o 'breath [0-9]' out | sort | tail -n 1)" = "breath $breath" ]
+  done
+done
+
 # A seal that never moves is caught, and orcas that never move lose it. The lines that are left
 # over are refused, so each game finishes by asking for the map.
 { yes stay | head -n 60; echo map; } | "$PROGRAM" --seed 1 > out
