@@ -29,6 +29,8 @@ pub type Game {
   // No chase outlasts round 50.
   claim 1 <= @round <= 50
   claim pod.are_apart(@pod)
+  claim every orca in @pod { orca.breath <= @full_breath }
+  claim every method { @full_breath == old @full_breath }
 
 pub fn Game.new(
   take pack: Pack,
@@ -37,6 +39,7 @@ pub fn Game.new(
   full_breath: FullBreath = max_breath,
 ) -> Game {
   proved require pod.are_apart(orcas)
+  proved require every orca in orcas { orca.breath <= full_breath }
 
   Game { pack, pod: orcas, full_breath, seal: seal_at }
 }

@@ -96,7 +96,7 @@ fn orca_in_row(row: Int, breath: FullBreath) -> Orca {
   Orca { at: Square { column: 0, row }, breath }
 }
 
-pub fn new_game(seed: u64, full_breath: FullBreath = max_breath) -> Game uses nothing {
+fn lay_ice(seed: u64) -> Pack {
   var rng = random.new(seed), pack = Pack.new()
   home = Plot { corner: seal_start.step(:west, 2).step(:north, 2), width: 7, height: 5 }
   home.add_floe(edit pack, edit rng)
@@ -108,6 +108,14 @@ pub fn new_game(seed: u64, full_breath: FullBreath = max_breath) -> Game uses no
     if plot.is_clear(pack, gap: rng.between(1, 2)) { plot.add_floe(edit pack, edit rng) }
   }
 
+  pack
+}
+
+pub fn new_game(seed: u64, full_breath: FullBreath = max_breath) -> Game uses nothing {
+  claim result.full_breath == full_breath
+  claim every orca in result.pod { orca.breath == full_breath }
+  claim identical(result.pack, lay_ice(seed))  // A handicap doesn't change the sea.
+
   orcas = [orca_in_row(3, full_breath), orca_in_row(6, full_breath), orca_in_row(9, full_breath)]
-  Game.new(pack, orcas, seal_start, full_breath)
+  Game.new(lay_ice(seed), orcas, seal_start, full_breath)
 }

@@ -21,6 +21,7 @@ pub type Record {
   claim @games.size == @played.size + 1 and @standing <= @played.size
   claim identical(@games[0], layout.new_game(@seed, @full_breath))
   claim every n in 0..@played.size { leads_to(@games[n], @played[n], @games[n + 1]) }
+  claim every game in @games { game.full_breath == @full_breath }
   claim every count in @before_undos { count <= @played.size }
   claim every method { @seed == old @seed and @full_breath == old @full_breath }
 
