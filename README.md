@@ -8,6 +8,7 @@ breaking ice toward the shore. Play either side against the computer, or against
     tmp/main --play orcas --seed 7    # you steer the orcas, on a sea that you can play again
     tmp/main --play both              # two people at one keyboard
     tmp/main --play neither           # the computer plays a whole game
+    tmp/main --breath 3               # handicap the orcas, with any --play
     tmp/main --load night.floe        # resume a saved game, with any --play
 
 It reads and prints whole lines of UTF-8. Type `help` for the rules, which are in
@@ -17,6 +18,11 @@ choice, and `auto` plays it.
 `undo` takes back your latest turn, even after the ending, and `redo` reverses that. `moves` prints
 the record, which is the seed and then a line for each turn. `save night` writes it to night.floe in
 the current folder. You can edit that file, and write its turns in any way that the prompt accepts.
+
+`--breath N`, from 2 to 6, sets the orcas' full breath for the whole chase: they start with N, and
+breathe back up to N. Without it, that's 6. A seed's sea is the same, and runs cost the same, so
+with 2 or 3 there are no long runs. The record keeps a handicap in its first line, as in
+`seed 7 breath 4`, so `--load` takes neither `--breath` nor `--seed`.
 
 With `--play both --seed 7`, type `xyz swim f3 g3 h3` for the orcas, `stay` for the seal, and then
 `xyz run e 2`:
@@ -54,7 +60,9 @@ Game over. (undo | moves | save NAME | quit)
   seal's. No two orcas ever share a square.
 - No run is accepted that's longer than the orca's breath. It costs its length, and the orca goes
   exactly that far, over both turns of a long run, unless the run is broken off.
-- An orca that stops to breathe gets all its breath back, or none if it's under the ice.
+- The orcas start with their chase's full breath, and none ever has more. No turn, undo or redo
+  changes what a full breath is, and a seed lays out the same ice whatever it is.
+- An orca that stops to breathe goes back up to a full breath, or gets none if it's under the ice.
 - An orca with no order gives up its long run only if finishing it would make the turn illegal, and
   `wait` is always a legal turn for the orcas.
 - A line that's refused leaves the game as it was, and so do `try`, `hint`, `map`, `help` and
@@ -90,8 +98,8 @@ Game over. (undo | moves | save NAME | quit)
 
 **Taking back, saving and resuming**
 - After any undo, redo or load, the turns that stand are all legal, none follows the ending, and the
-  game is exactly what playing them from the seed gives. Writing those turns as lines, and reading
-  them back, is only tested.
+  game is exactly what playing them from the record's seed and full breath gives. Writing the record
+  as lines, and reading them back, is only tested.
 - An undo takes back just the latest turn of a person's side and those after it, and is refused
   only if there's none. A redo straight after it restores everything. Playing a turn leaves nothing
   to redo. Which sides count as a person's is only tested.
@@ -120,7 +128,8 @@ a name in the current folder that ends in .floe.
   played on the plain model.
 - That the seal always has a way to the shore.
 - That the computer's moves are sensible. Against itself, it gets the seal ashore in about one game
-  of three.
+  of three. On seeds 1 to 150, that was 34%, and 43%, 46%, 57% and 59% with a breath of 5, 4, 3 and 2.
+- Which values `--breath` accepts, and that the chase gets the full breath that it or a save gives.
 - The seeded seas, the map, the reading of lines and the telling of each turn.
 - That every saved game loads, which files are refused, and what works after the ending.
 - That a save goes to the right file, follows no link, and leaves the old save or the new one after
