@@ -118,6 +118,8 @@ pub fn Game.move_orcas(edit self, orders: Orders) -> List<Impact> {
       done.wave.height() == pod.height_ordered(old @pod, orders, done.wave.finishes)
     }
 
+    // Without this step, only the longer search proves what `lifts_add_up` requires.
+    prove every run in wave.finishes { finishes.has(run) }
     proof waves.lanes_in_order(wave.finishes)
     proof pod.lifts_add_up(old @pod, orders, wave.finishes)
     impact = wave.strike(edit @pack, @seal)
