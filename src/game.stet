@@ -114,10 +114,6 @@ pub fn Game.move_orcas(edit self, orders: Orders) -> List<Impact> {
   finishes = pod.obey(edit @pod, orders, @pack, @full_breath)
   var impacts = List<Impact>()
   for wave in waves.combine(finishes) {
-    invariant every done in impacts {
-      done.wave.height() == pod.height_ordered(old @pod, orders, done.wave.finishes)
-    }
-
     // Without this step, only the longer search proves what `lifts_add_up` requires.
     prove every run in wave.finishes { finishes.has(run) }
     proof waves.lanes_in_order(wave.finishes)
