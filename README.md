@@ -78,38 +78,44 @@ Game over. (undo | moves | save NAME | quit)
 
 **Ice**
 - A wave cracks just the weak lines that it reaches with a height of 2 or more, from end to end, and
-  the sea loses exactly that many squares.
+  the sea loses as many squares as those lines had.
 - No wave, and no turn of the orcas', makes any ice or loses any but weak ice. A ridge may become
   flat. This counts the squares of each kind, and doesn't say where they end up.
 - Each one-square push leaves every piece of ice as it was, lands no two on one square, and neither
-  splits a floe nor joins two. It's jammed only if some ice lies against that edge of the sea.
-- A drift takes the seal one square east, and never ashore. It's refused only if some ice lies
-  against the shore.
+  splits a floe nor joins two.
+- A drift takes the seal one square east, and never ashore.
+- A push or a drift is jammed only if some ice, anywhere in the sea, touches the edge that it's
+  heading for. That this ice is really in the floe's way is only tested.
 - Before the thaw, the seal's own move loses no ice, and never puts it in the water. The thaw leaves
   no ice behind its line, and no chase lasts past round 50.
 
 **The warning and the computer**
-- The squares that are worked out for "Beware!" are just those in the seal's reach where, after the
-  thaw, some legal orders that raise one wave would sink it.
+- "One wave" here means the only wave of its turn. Two waves in one turn can sink the seal with no
+  warning, and the computer may overlook them on either side.
+- The squares that are worked out for "Beware!" are just those where the seal could stay, step or
+  leap, and then be sunk by one wave. That goes by the ice that the thaw leaves. The warning doesn't
+  cover a drift, or a square that's about to melt.
 - The computer plans only legal turns, so never a run that's longer than an orca's breath.
 - If one wave can sink the seal, the orders that the computer plans do sink it.
 - If the seal has a move that's safe from one wave and the thaw, the computer plans such a move.
-- "One wave" means the only wave of its turn. Nothing is promised against two in one turn.
+  This is proved of the moves as the computer foresees them. That it foresees each one rightly, and
+  doesn't overlook a drift, is only tested.
 
 **Taking back, saving and resuming**
-- After any undo, redo or load, the turns that stand are all legal, none follows the ending, and the
-  game is exactly what playing them from the record's seed and full breath gives. Writing the record
-  as lines, and reading them back, is only tested.
-- An undo takes back just the latest turn of a person's side and those after it, and is refused
-  only if there's none. A redo straight after it restores everything. Playing a turn leaves nothing
-  to redo. Which sides count as a person's is only tested.
+- After any undo, redo or load, the record's turns are all legal, and none follows the ending. The
+  game is exactly what you'd get by playing them from the record's seed and full breath. Writing the
+  record as lines, and reading them back, is only tested.
+- An undo takes back just the latest turn of a side that a person plays, and any turns after it. It's
+  refused only if there's no such turn. A redo straight after it restores everything. Playing a turn
+  leaves nothing to redo. Which sides a person plays is only tested.
 - A save tries to write one file if its name is allowed, and none if it isn't. The compiler checks
   that it can't change the game.
 
-Most of the claims' terms are in src/*_rules.stet. They share with the code the size of the sea, its
-tests of whether a square is ice, water or shore and of how the chase has ended, and its helpers for
-the next square in a direction. The record's claims lay out the sea and play each turn with the
-game's own code.
+The proofs check the game against rules that are written out separately, mostly in src/*_rules.stet.
+Those rules borrow a few things from the game, so the proofs could miss a slip in them: the size of
+the sea, whether a square is ice, water or shore, which square is next in a direction, and how the
+chase has ended. The proofs about the record also use the game's own code to lay out the sea and to
+play each turn.
 
 ## What's checked as it runs
 The proofs cover the calls that return. That the program never crashes or hangs isn't proved. Its
