@@ -318,3 +318,25 @@ test "with a breath of 2, the warning leaves out what only a longer run could si
     expect_screen("--play both --seed 23 --breath 6", "xyz swim f2 g2 h2\n", breath_6)
   })
 }
+
+// The seed of a new game, if chance offers these seeds first.
+fn seed_picked(arguments: Str, offered: [Int]) -> u64 {
+  for seed in offered { Random.below.answer_next(seed) }
+  title = run_command(arguments).stdout.lines()[0]
+  title.trim_prefix("Waves Against the Floe, seed ").trim_suffix(".").to_u64()
+    else panic("no seed in: {title}")
+}
+
+test "the program passes over a seed that's lost before the seal has moved" with scenarios {
+  with_program(() => {
+    expect seed_picked("--play {each(Players.all).name}", [8, 52, 7]) == 7
+  })
+}
+
+test "a seed that's given or loaded keeps its sea, however hopeless" with scenarios {
+  with_program(() => {
+    write_file("a", "seed 8\n")
+    printed = run_command(each("--seed 8", "--load a"), input: "auto\n").stdout
+    expect printed.starts_with("Waves Against the Floe, seed 8.") and printed.contains("SPLASH!")
+  })
+}
