@@ -24,7 +24,7 @@ fn after_move(game: Game, move: Move) -> Game? {
   after
 }
 
-spec fn is_safe_move(game: Game, move: Move) -> Bool {
+pub spec fn is_safe_move(game: Game, move: Move) -> Bool {
   after_move(game, move) is some(after)
     and after.ending() != :splash
     and not pod.one_wave_can_sink(after.pod, after.pack, after.seal)

@@ -1,6 +1,7 @@
 import cli
 import io
 import system
+import ./opening
 import ./pod { FullBreath, max_breath }
 import ./record { Record }
 import ./saves
@@ -28,6 +29,13 @@ fn print_lines(lines: [Text]) {
 }
 
 fn main() -> u8 {
+  // If the program picks the seed, the seal has a safe answer to the computer's opening.
+  claim before Session.new(first, _) {
+    any cli.read<Options>(_, _, _, _, _) returned given {
+      if given.seed is none and given.load is none { opening.can_be_answered(first.game()) }
+    }
+  }
+
   options = cli.read<Options>("floe") catch e { return cli.report(e) }
   start = if options.load is some(file) {
     saves.load(system.any_path(file.text())) catch e {
