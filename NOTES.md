@@ -1,9 +1,7 @@
 # Notes
 
 ## Open questions about the spec
-- How should a save keep a handicap? The ticket for `--breath` doesn't say, but rules 12 and 13 need it kept. Here the record's first line becomes `seed 7 breath 4`.
-- Should `--breath` be allowed with `--load`? Here it's refused, as `--seed` is, because a full breath is for the whole chase.
-- Should `help` describe `--breath` in a chase without the option? Here it does, so that a new seal can find it. That's the one exception to rule 16.
+None.
 
 ## Rules that must always hold
 1. Waves combine when, and only when, orcas finish their runs together, side by side, in the same direction.
@@ -21,7 +19,8 @@
 13. Every saved game loads, and no file gets in a turn that the prompt would refuse.
 14. Saving never changes the game, or any other file. A save that fails leaves no part-written NAME.floe.
 15. No orca ever has more breath than its chase's full breath, which is from 2 to 6 and never changes. A seed lays out the same sea whatever that is.
-16. A new chase without `--breath`, or with `--breath 6`, prints just what it did before there was such an option, the computer's moves included.
+16. A chase without `--breath` is the same as one with `--breath 6`, and on a given seed the computer's moves are what they were before there was such an option.
+17. When the program picks the seed, the seal has an answer to the computer's opening, at that chase's full breath, that's safe from one wave. A drift counts. A seed that's given or loaded keeps its sea.
 
 ## Other rules that a player would notice
 These are beyond the rules in src/help.txt, which the game prints.

@@ -24,6 +24,12 @@ breathe back up to N. Without it, that's 6. A seed's sea is the same, and runs c
 with 2 or 3 there are no long runs. The record keeps a handicap in its first line, as in
 `seed 7 breath 4`, so `--load` takes neither `--breath` nor `--seed`.
 
+Without `--seed` or `--load`, the program picks the seed. Whatever `--play` is, it passes over any
+seed on which the computer's opening, at this chase's full breath, leaves the seal no move that's
+safe from one wave. A drift counts as a move. Only the computer's opening counts, so a person who
+steers the orcas may still find one that leaves no way out. A seed that's given or loaded keeps its
+sea, however hopeless, as seed 8 is.
+
 With `--play both --seed 7`, type `xyz swim f3 g3 h3` for the orcas, `stay` for the seal, and then
 `xyz run e 2`:
 
@@ -100,6 +106,9 @@ Game over. (undo | moves | save NAME | quit)
 - If the seal has a move that's safe from one wave and the thaw, the computer plans such a move.
   This is proved of the moves as the computer foresees them. That it foresees each one rightly, and
   doesn't overlook a drift, is only tested.
+- When the program picks the seed, the seal has such a move after the opening that the computer
+  plans. It checks each seed that it draws, and passes over only those that leave none. This too
+  goes by the moves as the computer foresees them.
 
 **Taking back, saving and resuming**
 - After any undo, redo or load, the record's turns are all legal, and none follows the ending. The
@@ -132,7 +141,7 @@ a name in the current folder that ends in .floe.
 - That the warning's squares are the ones printed, and that the computer's plan is the one played or
   hinted. The warning and both plans are also compared with a search of the orcas' turns, which is
   played on the plain model.
-- That the seal always has a way to the shore.
+- That the seal always has a way to the shore, if the orcas leave it alone.
 - That the computer's moves are sensible. Against itself, it gets the seal ashore in about one game
   of three. On seeds 1 to 150, that was 34%, and 43%, 46%, 57% and 59% with a breath of 5, 4, 3 and 2.
 - Which values `--breath` accepts, and that the chase gets the full breath that it or a save gives.

@@ -30,7 +30,7 @@ pub spec fn is_safe_move(game: Game, move: Move) -> Bool {
     and not pod.one_wave_can_sink(after.pod, after.pack, after.seal)
 }
 
-spec fn Cost.is_safe(self) -> Bool { not @is_thawed and @splashes == 0 }
+fn Cost.is_safe(self) -> Bool { not @is_thawed and @splashes == 0 }
 
 fn move_cost(game: Game, move: Move, routes: Routes) -> Cost? {
   claim (result is some(cost) and cost.is_safe()) == is_safe_move(game, move)
@@ -83,4 +83,12 @@ pub fn plan(game: Game) -> Move {
   }
 
   best
+}
+
+// Whether the seal has a move that's safe from one wave and the thaw.
+pub fn has_safe_move(game: Game) -> Bool {
+  require game.ending() is none and game.to_move == :seal
+  claim result == any move: Move { is_safe_move(game, move) }
+
+  move_cost(game, plan(game), Routes.new(game.pack)) is some(cost) and cost.is_safe()
 }

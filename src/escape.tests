@@ -40,4 +40,11 @@ test "if any move is safe from one wave and the thaw, the seal makes such a move
   game = skirmish.draw(seed)
   moves = [Move.drift] + game.seal.squares_within(seal.stride).map(to => Move.go(to))
   expect is_safe(game, plan(game)) or not moves.any(move => is_safe(game, move))
+  expect has_safe_move(game) == is_safe(game, plan(game))
+}
+
+test "a drift counts as a safe move, if it takes the seal out of the wave's reach" {
+  orcas = pod_at("a1", "b1", "m1")
+  expect has_safe_move(seal_turn([".......#"], orcas, "a8"))
+  expect not has_safe_move(seal_turn(["......#"], orcas, "a7"))
 }

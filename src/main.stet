@@ -46,7 +46,8 @@ fn main() -> u8 {
       }
     }
   } else {
-    Record.new(options.seed else u64(Random.below(1_000_000)), options.breath else max_breath)
+    full_breath = options.breath else max_breath
+    Record.new(options.seed else opening.pick_seed(full_breath), full_breath)
   }
 
   Console.print("Waves Against the Floe, seed {start.seed}.")

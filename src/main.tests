@@ -333,6 +333,13 @@ test "the program passes over a seed that's lost before the seal has moved" with
   })
 }
 
+test "whether a seed is passed over goes by the chase's full breath" with scenarios {
+  with_program(() => {
+    expect seed_picked("--breath 3", [55, 8, 7]) == 7
+    expect seed_picked("--breath 2", [55, 8]) == 8
+  })
+}
+
 test "a seed that's given or loaded keeps its sea, however hopeless" with scenarios {
   with_program(() => {
     write_file("a", "seed 8\n")
