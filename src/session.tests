@@ -256,6 +256,16 @@ test "the warning counts every way to raise one wave" {
     == "Beware! The next wave could sink the seal at {squares}."
 }
 
+test "the warning names a drift after which one wave could sink the seal" {
+  (opening, places) = each(
+    ("xyz swim f3 g3 h3", "at g6, g7, h7, g8, h8, i8, f9 and h9, or after a drift"),
+    ("xyz swim f4 g4 h4", "after a drift"),
+  )
+
+  expect warning_after(142, opening) == "Beware! The next wave could sink the seal {places}."
+  expect after_typing(142, "{opening} / drift / xy run e 2").0.game().ending() == :splash
+}
+
 test "where a person's orders would sink the seal, so does the hint" {
   (seed, typed, orders) = each(
     (199, "{shared_finish} / ss", "xy run e 2"),
