@@ -299,18 +299,21 @@ test "the warning goes by the ice that the thaw will leave, and names no square 
   expect session.answer("xy run w 2").ends_with([story.ending_line(:splash), game_over])
 }
 
-test "the printed warning names the squares that the search finds, or is left out" (seed: u64) {
-  position = skirmish.draw(seed)
-  deadly = skirmish.deadly_squares(position)
-  var session = session_at(position, :seal)
-  lists = session.advance().filter_map(line => {
-    names = try line.strip_prefix("Beware! The next wave could sink the seal at ")
-    names.words()
-      .filter(word => word != "and")
-      .map(word => square(word.trim_suffix(",").trim_suffix(".")))
+// The moves that a warning names, in its order.
+fn moves_named(warning: Str) -> List<seal.Move> {
+  warning.words().filter_map(word => {
+    name = word.trim_suffix(",").trim_suffix(".")
+    if name == "drift" { seal.Move.drift } else { seal.Move.go(try geometry.parse_square(name)) }
   })
+}
 
-  expect lists.size == min(deadly.size, 1) and lists.all(named => named == deadly)
+test "the printed warning names just the deadly moves, of any kind, or is left out" (seed: u64) {
+  position = skirmish.draw(seed)
+  moves = Chase.of(position).reach().map(to => seal.Move.go(to)) + [seal.Move.drift]
+  deadly = moves.filter(move => skirmish.is_deadly(position, move))
+  var session = session_at(position, :seal)
+  warnings = session.advance().filter(line => line.starts_with("Beware!"))
+  expect warnings.size == min(deadly.size, 1) and warnings.all(line => moves_named(line) == deadly)
 }
 
 test "the record names each orca that breathed, and none that finished a long run" {

@@ -6,6 +6,7 @@ import ./geometry { Direction, Square }
 import ./plain_turns { Chase, Deed, swells_of }
 import ./plain_waves { Swell }
 import ./pod { Orca, Order }
+import ./seal { Move }
 import ./sketch { pick, ragged_ice }
 
 // Three swims stand for all swims. A swimmer matters only for the square that it takes, and the
@@ -48,10 +49,13 @@ pub fn one_wave_sinks(chase: Chase) -> Bool {
   })
 }
 
-// The squares to which the seal could go, and then be sunk by one wave.
+// Whether the seal could make the move, and then be sunk by one wave.
+pub fn is_deadly(game: Game, move: Move) -> Bool {
+  Chase.of(game).after(move) is some(after) and one_wave_sinks(after)
+}
+
 pub fn deadly_squares(game: Game) -> List<Square> {
-  chase = Chase.of(game)
-  chase.reach().filter(to => chase.after(:go(to)) is some(after) and one_wave_sinks(after))
+  Chase.of(game).reach().filter(to => is_deadly(game, :go(to)))
 }
 
 // The seal is to move. The orcas huddle within a run and a wave of it, with ragged ice round both.
