@@ -12,7 +12,7 @@ None.
 6. An order that's refused changes nothing, and doesn't cost the turn.
 7. The same seed, the same full breath and the same lines give the same game.
 8. No standoff lasts: from round 31, a thaw melts the ice from the west.
-9. "Beware!" names exactly those squares in the seal's reach where one wave could sink it on the orcas' next turn. Every legal line of orders that raises just one wave counts, whatever the other orcas do in that turn. It goes by the ice that the thaw leaves, and never names a square that melts first.
+9. "Beware!" names exactly those squares in the seal's reach where one wave could sink it on the orcas' next turn. Every legal line of orders that raises just one wave counts, whatever the other orcas do in that turn. It names a drift just when one wave could sink the seal after it. It goes by the ice that the thaw leaves, and never names a square that melts first, or a drift that's jammed or ends on one.
 10. When one wave can sink the seal now, the computer's orcas sink it.
 11. The computer's seal never ends its move where one wave could sink it, if it has a move that's safe from both that and the thaw.
 12. After any undo, redo or load, the game is exactly what playing its record from its seed and full breath gives: ice, breath, long runs, round and warning.
@@ -38,7 +38,7 @@ These are beyond the rules in src/help.txt, which the game prints.
 - Swimming costs no breath. A long run is paid for when it starts, and nothing is given back if another order or drifting ice breaks it off.
 - Of two orcas with no order whose long runs end on one square, the first of X, Y and Z finishes, and the other breathes.
 - Orcas dive past each other, but two can't end a turn on one square. They don't block the seal or the ice.
-- The "Beware!" line leaves out two waves in one turn, where a drift would lead, and the thaw, which has its own line.
+- A warning that names a drift ends `, or after a drift.` With no square to name, it's `Beware! The next wave could sink the seal after a drift.`
 - Case doesn't matter, `?` is another way to type `help`, and an empty line shows the map. `quit` or the end of input stops the game, with exit code 0.
 - The record is `seed N`, and then a line for each turn that stands, the computer's too, as `hint` would write it. An orca that breathed or tried to is named, and one that finished a long run isn't, so three that all finish are `wait`.
 - With a full breath of less than 6, the record's first line gives that too, as in `seed 7 breath 4`, both for `moves` and in a save. A file that gives none loads with 6, and one that gives anything but 2 to 6 has a bad seed line.

@@ -100,7 +100,10 @@ Game over. (undo | moves | save NAME | quit)
   warning, and the computer may overlook them on either side.
 - The squares that are worked out for "Beware!" are just those where the seal could stay, step or
   leap, and then be sunk by one wave. That goes by the ice that the thaw leaves. The warning doesn't
-  cover a drift, or a square that's about to melt.
+  cover a square that's about to melt.
+- A drift is worked out as a danger just when the seal can make it, is still on ice after the thaw,
+  and could then be sunk by one wave. This goes by the drift as the game foresees it. That it
+  foresees it rightly is only tested.
 - The computer plans only legal turns, so never a run that's longer than an orca's breath.
 - If one wave can sink the seal, the orders that the computer plans do sink it.
 - If the seal has a move that's safe from one wave and the thaw, the computer plans such a move.
@@ -138,7 +141,7 @@ a name in the current folder that ends in .floe.
   and the seal as the one before left them. Single waves and whole fights, drawn at random, are
   compared with a plain model that shares no logic with the game: src/plain_waves.tests and
   src/plain_turns.tests.
-- That the warning's squares are the ones printed, and that the computer's plan is the one played or
+- That the warning prints what was worked out, and that the computer's plan is the one played or
   hinted. The warning and both plans are also compared with a search of the orcas' turns, which is
   played on the plain model.
 - That the seal always has a way to the shore, if the orcas leave it alone.

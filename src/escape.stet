@@ -2,7 +2,7 @@
 import ./game { Game }
 import ./geometry { sea_columns }
 import ./pod
-import ./prospects { Routes, exposure, strikes }
+import ./prospects { Routes, after_move, exposure, strikes }
 import ./seal { Move }
 
 // What the seal minds, where 10 is one more turn on the way to the shore.
@@ -12,17 +12,6 @@ const exposure_cost = 2
 // Danger comes before any number of points, so no change to the costs can lead the seal into it.
 data Cost { is_thawed: Bool = false, splashes: Size = 0, points: Int = 0 }
 Cost is Ordered
-
-// Returns none if the move is refused.
-fn after_move(game: Game, move: Move) -> Game? {
-  claim if move is :go(to) {
-    (result is not none) == seal.is_in_reach(game.pack, game.seal, to)
-  }
-
-  var after = copy game
-  after.move_seal(move) catch seal.Refusal(_) { return none }
-  after
-}
 
 pub spec fn is_safe_move(game: Game, move: Move) -> Bool {
   after_move(game, move) is some(after)

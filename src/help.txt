@@ -34,6 +34,10 @@ way. A wave rolls 4 squares on, in their lanes and one more on each side.
   - It pushes a floe as far as its height, less 1 for every 6 squares of floe.
 From round 31, a thaw melts two columns a round from the west.
 
+THE WARNING "Beware!" comes before the seal's move. It names each square in
+reach where one wave could sink the seal next turn, and a drift if one could
+after that. It doesn't cover two waves in one turn, or ice that's about to melt.
+
 AT ANY TURN
   try MOVE        See what a move would do, without making it.
   hint, auto      See the computer's choice, or have it played for you.

@@ -3,7 +3,7 @@ import ./game { Game }
 import ./geometry { Direction, Square, sea_columns }
 import ./ice { Pack }
 import ./pod { Orders, Pod, end_of, pod_size, run_ended, run_speed, shortest_run, swim_range }
-import ./seal
+import ./seal { Move }
 import ./waves { Finish, Wave }
 
 part strike_rules
@@ -250,6 +250,31 @@ pub fn traps(game: Game) -> List<Square> {
   seal.destinations(game.pack, game.seal).filter(to => {
     left.has_ice(to) and threats.any(strike => strike.wave.forecast(left, to) is none)
   })
+}
+
+// Returns none if the move is refused.
+pub fn after_move(game: Game, move: Move) -> Game? {
+  claim if move is :go(to) {
+    (result is not none) == seal.is_in_reach(game.pack, game.seal, to)
+  }
+
+  var after = copy game
+  after.move_seal(move) catch seal.Refusal(_) { return none }
+  after
+}
+
+// A drift moves the ice too, so the orcas' runs are found anew.
+pub fn is_drift_a_trap(game: Game) -> Bool {
+  require game.ending() is none and game.to_move == :seal
+  claim result
+    == (after_move(game, :drift) is some(after)
+      and pod.one_wave_can_sink(after.pod, after.pack, after.seal))
+
+  drifted = after_move(game, :drift) else return false
+  threats = strikes(drifted.pod, drifted.pack)
+  proof strikes_tell_danger(drifted.pod, drifted.pack, threats)
+  drifted.pack.has_ice(drifted.seal)
+    and threats.any(strike => strike.wave.forecast(drifted.pack, drifted.seal) is none)
 }
 
 // About how many turns an undisturbed seal needs to reach the shore from each square of ice.

@@ -79,8 +79,8 @@ fn Session.prompt(self) -> List<Text> {
 
   var lines = List<Text>()
   if @game().to_move == :seal {
-    traps = prospects.traps(@game())
-    if not traps.is_empty() { lines.push(story.warning(traps)) }
+    warning = story.warning(prospects.traps(@game()), prospects.is_drift_a_trap(@game()))
+    if warning is some(line) { lines.push(line) }
   }
 
   lines + ["Round {@game().round}. {question(@game().to_move)}"]

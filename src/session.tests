@@ -194,7 +194,8 @@ test "the seal is warned of the squares where the next wave could sink it" {
   var session = session_at(small_game(), :both)
 
   // At b6 the seal would survive a wave of three, but not a wave of two.
-  expect session.answer("wait").has("Beware! The next wave could sink the seal at b6 and b8.")
+  expect session.answer("wait")
+    .has("Beware! The next wave could sink the seal at b6 and b8, or after a drift.")
   _ = session.answer("stay")
   expect not session.answer("xyz swim f1 g1 h1").any(line => line.starts_with("Beware!"))
 }
@@ -245,8 +246,8 @@ test "the warning counts every way to raise one wave" {
   (seed, typed, squares) = each(
     (199, "xyz swim g3 h3 h4", "g6, f7, g7, h7, f8, h8, i8 and h9"),
     (199, shared_finish, "i10"),
-    (3, "xyz swim f3 g3 h3", "f7, g7, h7, e8, f8, g8, h8, i8 and h9"),
-    (3, orca_in_way, "e8, f8, g8, h8 and h9"),
+    (3, "xyz swim f3 g3 h3", "f7, g7, h7, e8, f8, g8, h8, i8 and h9, or after a drift"),
+    (3, orca_in_way, "e8, f8, g8, h8 and h9, or after a drift"),
     (4, broken_off, "g7, h8, e9, f9, g9, h9, i9 and h10"),
     (4, "xyz swim i1 j1 k1 / e / yz run e 5", "g7, h8, e9, f9, g9, h9, i9 and h10"),
     (7, "xyz swim i1 j1 k1 / ne / xyz run e 4", "e9, f9, h9, f10 and g10"),
@@ -264,6 +265,22 @@ test "the warning names a drift after which one wave could sink the seal" {
 
   expect warning_after(142, opening) == "Beware! The next wave could sink the seal {places}."
   expect after_typing(142, "{opening} / drift / xy run e 2").0.game().ending() == :splash
+}
+
+test "a drift that's jammed isn't named" {
+  (sketched, places) = each(("#...", "a37, or after a drift"), ("#.##", "a37"))
+  pack = pack_of([sketched], first_column: 37)
+  var session =
+    session_at(game.seal_to_move(pack, pod_at("a33", "b33", "m1"), square("a37")), :both)
+  expect session.answer("map").has("Beware! The next wave could sink the seal at {places}.")
+}
+
+test "a drift onto a square that melts first isn't named" {
+  (round, warning) =
+    each((31, "Beware! The next wave could sink the seal after a drift."), (32, ""))
+  position = game.seal_to_move(pack_of([".#"]), pod_at("a8", "b8", "m1"), square("a2"), round)
+  var session = session_at(position, :both)
+  expect session.answer("map").filter(line => line.starts_with("Beware!")).join("\n") == warning
 }
 
 test "where a person's orders would sink the seal, so does the hint" {

@@ -75,8 +75,16 @@ pub fn seal_turn(move: seal.Move, from: Square) -> Text {
 
 pub const thawed = "The thaw melts the ice under it."
 
-pub fn warning(traps: [Square]) -> Text {
-  "Beware! The next wave could sink the seal at {listed(traps.map(square => square.name()))}."
+// Returns none if there's nothing to warn of.
+pub fn warning(traps: [Square], is_drift_a_trap: Bool) -> Text? {
+  var dangers = List<Text>()
+  if not traps.is_empty() {
+    dangers.push("at {listed(traps.map(square => square.name()))}")
+  }
+
+  if is_drift_a_trap { dangers.push("after a drift") }
+  if dangers.is_empty() { return none }
+  "Beware! The next wave could sink the seal {dangers.join(", or ")}."
 }
 
 pub table ending_line(ending: Ending) -> Str {

@@ -41,7 +41,7 @@ m  ·  ·  ·  ·  ·  ·  ·  ·  ·  ·  ·  ·  ·  ·  ·  ·  ·  ·  ·  �
 X f3  ●●● breath 3
 Y g3  ●●● breath 3
 Z h3  ●●● breath 3
-Beware! The next wave could sink the seal at f7, e8, f8, g8, h8, i8, f9, g9, h9 and g10.
+Beware! The next wave could sink the seal at f7, e8, f8, g8, h8, i8, f9, g9, h9 and g10, or after a drift.
 Round 1. Seal? (e | ee | ne | g9 | stay | drift | hint | help)
 The seal lies still.
 
