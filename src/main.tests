@@ -145,6 +145,14 @@ test "a loaded game goes on as if its last turn had just been played" with scena
   })
 }
 
+test "the orcas' player resumes as the orcas" with scenarios {
+  with_program(() => {
+    _ = run_command("--play orcas --seed 7", input: "xyz swim f3 g3 h3\nsave night\n")
+    printed = run_command("--load night.floe").stdout
+    expect printed.contains("Round 2. Orcas?") and not printed.contains("Seal?")
+  })
+}
+
 test "a saved chase resumes with its handicap" with scenarios {
   with_program(() => {
     _ = run_command("--play both --seed 7 --breath 4", input: "x run e 3\nstay\nsave a\n")
