@@ -153,6 +153,31 @@ test "the orcas' player resumes as the orcas" with scenarios {
   })
 }
 
+type Typed = auto | wait | undo
+
+test "whatever the options, a save resumes with --load alone as if play had never stopped" (
+  seed: u64,
+  full_breath: FullBreath,
+  steps: [Typed; 3],
+) with scenarios {
+  // With `--play neither` no line is read, so nothing is saved.
+  players = each(Players.seal, Players.orcas, Players.both)
+  with_program(() => {
+    earlier = steps.map(step => "{step.name}\n").join("")
+    later = "moves\nwait\nundo\nundo\nsave again\n"
+    unbroken = run_command(
+      "--play {players.name} --seed {seed} --breath {full_breath}",
+      input: "{earlier}save a\nmap\n{later}",
+    )
+
+    saved_again = read_file("again.floe")
+    resumed = run_command("--load a.floe", input: later)
+    expect unbroken.stdout.cut_text("Saved to a.floe.\n").1
+      == resumed.stdout.lines()[3..].join("\n") + "\n"
+    expect read_file("again.floe") == saved_again
+  })
+}
+
 test "a saved chase resumes with its handicap" with scenarios {
   with_program(() => {
     _ = run_command("--play both --seed 7 --breath 4", input: "x run e 3\nstay\nsave a\n")
