@@ -16,7 +16,7 @@ None.
 10. When one wave can sink the seal now, the computer's orcas sink it.
 11. The computer's seal never ends its move where one wave could sink it, if it has a move that's safe from both that and the thaw.
 12. After any undo, redo or load, the game is exactly what playing its record from its seed and full breath gives: ice, breath, long runs, round and warning.
-13. Every saved game loads, and no file gets in a turn that the prompt would refuse.
+13. Every save, old or new, loads as the same chase, and no file gets in a turn that the prompt would refuse.
 14. Saving never changes the game, or any other file. A save that fails leaves no part-written NAME.floe.
 15. No orca ever has more breath than its chase's full breath, which is from 2 to 6 and never changes. A seed lays out the same sea whatever that is.
 16. A chase without `--breath` is the same as one with `--breath 6`, and on a given seed the computer's moves are what they were before there was such an option.
@@ -44,7 +44,8 @@ These are beyond the rules in src/help.txt, which the game prints.
 - With a full breath of less than 6, the record's first line gives that too, as in `seed 7 breath 4`, both for `moves` and in a save. A file that gives none loads with 6, and one that gives anything but 2 to 6 has a bad seed line.
 - `undo` goes by the sides that people play now, whoever made the turn: a person, `auto` or a loaded file. Only playing a turn forgets what could be redone, and a save doesn't hold it.
 - `save` replaces an older save, and its name keeps its case. Spaces before the name don't matter. If writing fails, the older save stays and play goes on. If the disk fails only after the new save has taken its place, that's told as a failure too. A NAME.floe that's a symbolic link isn't written through, so that save fails.
-- `--load` takes any path and any `--play`. It counts the loaded turns without telling them, and then the computer moves if it's due.
+- A save's second line is `play orcas` or `play both`, for the side that's being played. The seal's save has no such line, and `moves` never prints it. In a loaded file, the line takes any word that `--play` does. With another word, or anywhere but next after the seed's line, it's a bad line, even if `--play` is given.
+- `--load` takes any path. It counts the loaded turns without telling them, and then the computer moves if it's due.
 - In a loaded file, a turn may be written in any way that the prompt accepts, but a command isn't a turn. Case, blank lines, spaces around a line, Windows line endings and a byte-order mark don't matter.
-- A bad or missing seed line, an illegal turn or a turn after the ending refuses the whole file, with exit code 2, nothing on standard output, and the reason and the first bad line on standard error. Blank lines count, and an all-blank file fails at line 1. An unreadable file, or `--load` with `--seed` or `--breath`, is refused likewise, with no line number.
+- A bad or missing seed line, a bad `play` line, an illegal turn or a turn after the ending refuses the whole file, with exit code 2, nothing on standard output, and the reason and the first bad line on standard error. Blank lines count, and an all-blank file fails at line 1. An unreadable file, or `--load` with `--seed` or `--breath`, is refused likewise, with no line number.
 - After the ending, the program keeps reading, unless it's `--play neither`. Only `map`, `help` or `?`, an empty line, `quit`, `moves`, `undo`, `redo` and `save` work there.

@@ -9,7 +9,7 @@ breaking ice toward the shore. Play either side against the computer, or against
     tmp/main --play both              # two people at one keyboard
     tmp/main --play neither           # the computer plays a whole game
     tmp/main --breath 3               # handicap the orcas, with any --play
-    tmp/main --load night.floe        # resume a saved game, with any --play
+    tmp/main --load night.floe        # resume a saved game, on the side that you were playing
 
 It reads and prints whole lines of UTF-8. Type `help` for the rules, which are in
 [src/help.txt](src/help.txt). `try MOVE` shows what a move would do, `hint` gives the computer's
@@ -18,6 +18,8 @@ choice, and `auto` plays it.
 `undo` takes back your latest turn, even after the ending, and `redo` reverses that. `moves` prints
 the record, which is the seed and then a line for each turn. `save night` writes it to night.floe in
 the current folder. You can edit that file, and write its turns in any way that the prompt accepts.
+A save keeps your side in a second line, `play orcas` or `play both`, and one without that line
+gives you the seal. A `--play` that's given with `--load` wins, and is what the next save keeps.
 
 `--breath N`, from 2 to 6, sets the orcas' full breath for the whole chase: they start with N, and
 breathe back up to N. Without it, that's 6. A seed's sea is the same, and runs cost the same, so
@@ -149,7 +151,8 @@ a name in the current folder that ends in .floe.
   of three. On seeds 1 to 150, that was 34%, and 43%, 46%, 57% and 59% with a breath of 5, 4, 3 and 2.
 - Which values `--breath` accepts, and that the chase gets the full breath that it or a save gives.
 - The seeded seas, the map, the reading of lines and the telling of each turn.
-- That every saved game loads, which files are refused, and what works after the ending.
+- That every save, old or new, loads as the same chase, and that a new one keeps its side. So are
+  which files are refused, and what works after the ending.
 - That a save goes to the right file, follows no link, and leaves the old save or the new one after
   a kill, a power cut or a disk fault.
 - That a seed replays a game. The compiler does check that laying out a sea and answering any line

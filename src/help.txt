@@ -21,6 +21,9 @@ THE ORCAS take all their orders on one line, such as: xy run e 3, z swim f4
 A line that puts another orca on the last square of a long run is accepted, and
 breaks that run off.
 
+TO CHOOSE A SIDE, start the game with --play seal, orcas, both or neither. The
+computer takes the rest. Without --play, you get a save's side, or the seal.
+
 AS A HANDICAP, start the game with --breath N, where N is from 2 to 6. A full
 breath is then N, in place of 6, for the whole chase, and a save keeps it. Runs
 cost the same, so with 2 or 3 there are no long runs.
@@ -46,6 +49,7 @@ AT ANY TURN
   moves           See the record: the seed, any handicap, each turn that stands.
   save NAME       Write the record to NAME.floe, replacing any older one. A name
                   is 1 to 40 letters, digits or hyphens. To resume it, start the
-                  game with --load NAME.floe.
+                  game with --load NAME.floe. It keeps your side, unless you
+                  give --play too.
   map, help, quit
 After the ending, all but try, hint and auto still work, so it can be undone.

@@ -10,10 +10,10 @@ import ./story
 
 // Waves Against the Floe: three orcas try to wash a seal off the ice before it reaches the shore.
 data Options {
-  play: Players = :seal,  // the side that you play
-  seed: u64?,             // lay out the same sea as an earlier game
-  breath: FullBreath?,    // handicap the orcas with a full breath of N in place of 6
-  load: cli.AnyText?,     // resume a saved game
+  play: Players?,       // the side that you play, in place of the seal or a save's own
+  seed: u64?,           // lay out the same sea as an earlier game
+  breath: FullBreath?,  // handicap the orcas with a full breath of N in place of 6
+  load: cli.AnyText?,   // resume a saved game
 }
   where seed is none or load is none,
     "--load can't be used with --seed, since a record has its own",
@@ -47,22 +47,23 @@ fn main() -> u8 {
     }
   } else {
     full_breath = options.breath else max_breath
-    Record.new(options.seed else opening.pick_seed(full_breath), full_breath)
+    seed = options.seed else opening.pick_seed(full_breath)
+    saves.Save { record: Record.new(seed, full_breath) }
   }
 
-  Console.print("Waves Against the Floe, seed {start.seed}.")
+  Console.print("Waves Against the Floe, seed {start.record.seed}.")
   Console.print("Orcas X, Y and Z hunt the seal, @, as it flees east. Type help for the rules.")
   if options.load is not none {
-    Console.print("Resumed after {story.turns(start.turns().size)}.")
+    Console.print("Resumed after {story.turns(start.record.turns().size)}.")
   }
 
-  var session = Session.new(start, options.play), input = io.stdin()
+  var session = Session.new(start.record, options.play else start.players), input = io.stdin()
   print_lines(session.advance())
   while not session.is_over() {
     bytes = input.read_line() else break
     line = bytes.utf8_lossy()
     if saves.name_asked(line) is some(name) {
-      Console.print(saves.save(name, session.record))
+      Console.print(saves.save(name, session.record, session.players))
     } else {
       print_lines(session.answer(line))
     }

@@ -72,7 +72,7 @@ test "a save holds the turns that stand, keeps its name's case and replaces an o
     write_file("Night-2.floe", "an older save, which is longer than the new one\n")
     line = each("save Night-2", "  SAVE \t Night-2 \r")
     expect answers("wait\ng7\nwait\nundo\n{line}\n").last() == "Saved to Night-2.floe."
-    expect read_file("Night-2.floe") == "seed 7\nxyz breathe\nw\n"
+    expect read_file("Night-2.floe") == "seed 7\nplay both\nxyz breathe\nw\n"
   })
 }
 
@@ -118,7 +118,7 @@ test "after a kill, a power cut or a disk fault, a save is the old one or the ne
     })
 
     saved = read_file("night.floe")
-    expect saved == "seed 7\nxyz breathe\n"
+    expect saved == "seed 7\nplay both\nxyz breathe\n"
       or (saved == "seed 1\n" and not printed.contains("Saved"))
     expect read_file("other.floe") == "seed 2\n"
   })
@@ -181,7 +181,7 @@ test "whatever the options, a save resumes with --load alone as if play had neve
 test "a saved chase resumes with its handicap" with scenarios {
   with_program(() => {
     _ = run_command("--play both --seed 7 --breath 4", input: "x run e 3\nstay\nsave a\n")
-    expect read_file("a.floe") == "seed 7 breath 4\nx run e 3, yz breathe\nstay\n"
+    expect read_file("a.floe") == "seed 7 breath 4\nplay both\nx run e 3, yz breathe\nstay\n"
 
     lines = run_command("--play both --load a.floe", input: "wait\n").stdout.lines()
     expect lines.filter(line => line.starts_with("X d4"))
@@ -243,6 +243,9 @@ const breath_3: Str = embed "../test/screens/breath_3.txt"
 const breath_4: Str = embed "../test/screens/breath_4.txt"
 const breath_5: Str = embed "../test/screens/breath_5.txt"
 const breath_6: Str = embed "../test/screens/breath_6.txt"
+const side_saved: Str = embed "../test/screens/side_saved.txt"
+const side_loaded: Str = embed "../test/screens/side_loaded.txt"
+const side_overridden: Str = embed "../test/screens/side_overridden.txt"
 
 fn expect_screen(arguments: Str, input: Str, screen: Str) {
   expect run_command(arguments, input: input) == scenarios.CommandResult { stdout: screen }
@@ -288,6 +291,40 @@ test "an edited record of a lost game loads, and the seal's move is taken back" 
   })
 }
 
+test "an old save takes the side that's given, and the next save keeps it" with scenarios {
+  with_program(() => {
+    write_file("old.floe", "seed 7 breath 4\nxyz swim f3 g3 h3\nw\n")
+    expect_screen("--play orcas --load old.floe", "save night\nquit\n", side_saved)
+    expect_screen("--load night.floe", "moves\nundo\n", side_loaded)
+  })
+}
+
+test "--play wins over a save's own side" with scenarios {
+  with_program(() => {
+    write_file("two.floe", "seed 7\n\n  PLAY Both\nxyz swim f3 g3 h3\nw\n")
+    expect_screen("--play orcas --load two.floe", "undo\nmoves\n", side_overridden)
+  })
+}
+
+test "a save names the side that's being played, unless it's the seal" with scenarios {
+  with_program(() => {
+    write_file(
+      "a.floe",
+      "seed 7\n{each("", "play seal\n", "play orcas\n", "play neither\n")}wait\nw",
+    )
+    (side, line) = each(("orcas", "play orcas\n"), ("both", "play both\n"), ("seal", ""))
+    _ = run_command("--play {side} --load a.floe", input: "save b\n")
+    expect read_file("b.floe") is some(text) and text.starts_with("seed 7\n{line}xyz breathe\nw\n")
+  })
+}
+
+test "a save that names neither side is played out by the computer" with scenarios {
+  with_program(() => {
+    write_file("a", "seed 7\nplay neither\n")
+    expect run_command("--load a") == run_command("--load a --play neither")
+  })
+}
+
 test "a save needs a good name that no folder has" with scenarios {
   with_program(() => {
     write_file("taken.floe/keep.txt", "A folder has the name of the save.\n")
@@ -300,12 +337,13 @@ test "a save needs a good name that no folder has" with scenarios {
   })
 }
 
-test "an illegal turn, a turn after the ending or a command refuses the whole file" with scenarios {
+test "an illegal turn, a turn after the ending or a stray line refuses the file" with scenarios {
   with_program(() => {
     (text, place) = each(
       ("seed 7\nx run e 3\nstay\n\nx run e 4\nstay\n", "line 5"),
       ("seed 7\nxyz swim f3 g3 h3\nstay\nxyz run e 2\nw\n", "line 5"),
       ("seed 7\nwait\nauto\n", "line 3"),
+      ("seed 7\nplay orcas\nplay both\nxyz swim f3 g3 h3\n", "line 3"),
     )
 
     write_file("bad.floe", text)

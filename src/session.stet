@@ -22,7 +22,11 @@ table is_human(players: Players, side: Side) -> Bool {
   _      | _      => false
 }
 
-pub type Session { pub readonly record: Record, players: Players, has_quit: Bool = false }
+pub type Session {
+  pub readonly record: Record,
+  pub readonly players: Players,
+  has_quit: Bool = false,
+}
 
 pub fn Session.new(take record: Record, players: Players) -> Session { Session { record, players } }
 
