@@ -333,6 +333,15 @@ test "the printed warning names just the deadly moves, of any kind, or is left o
   expect warnings.size == min(deadly.size, 1) and warnings.all(line => moves_named(line) == deadly)
 }
 
+test "an orca that has fallen behind can be seen on a map of its own" {
+  var session = Session.new(Record.new(40), :orcas)
+  for _ in 0..3 { _ = session.answer("wait") }
+  usual = session.answer("map")
+  expect usual[1].starts_with("   4  5") and not usual.any(line => line.contains("<X>"))
+  expect session.answer("map x").any(line => line.starts_with("d <X>"))
+  expect session.answer("map") == usual
+}
+
 test "the record names each orca that breathed, and none that finished a long run" {
   (typed, written) = each(
     ("try wait / hint / x run e 7", "seed 4"),
