@@ -1,6 +1,7 @@
 import random
 import ./sketch { pack_of, pod_at, square }
-import ./geometry { Direction }
+import ./geometry { Direction, Square }
+import ./layout
 import ./plain_turns { Chase }
 import ./plain_waves
 import ./skirmish
@@ -340,6 +341,33 @@ test "an orca that has fallen behind can be seen on a map of its own" {
   expect usual[1].starts_with("   4  5") and not usual.any(line => line.contains("<X>"))
   expect session.answer("map x").any(line => line.starts_with("d <X>"))
   expect session.answer("map") == usual
+}
+
+type Column = Int where 0 <= it < 40
+
+test "wherever an orca is, its map shows what the seal's would there, even after the ending" (
+  seed: u64,
+  orca_columns: [Column; 3],
+  seal_column: Column,
+  is_over: Bool,
+) {
+  var pack = copy layout.new_game(seed).pack, orcas = pod_at("b1", "c1", "d1")
+  for index, column in orca_columns { orcas[index].at.column = column }
+  for column in 0..40 { pack.freeze(Square { column, row: 0 }, :flat) }
+  seal_at = Square { column: if is_over { 40 } else { seal_column }, row: 0 }
+  var session = session_at(Game.new(pack, orcas, seal_at), :both)
+  usual = session.answer("map")
+
+  for index, name in ["X", "Y", "Z"] {
+    shown = session.answer("map {name}")
+    expect shown.size == usual.size and shown[3 + index].contains(name)
+
+    // Row a holds the seal, so only the rows below it are compared.
+    beside = Game.new(pack, orcas, Square { column: orca_columns[index], row: 0 })
+    model = map_of(beside)
+    expect shown[..2] == model[..2] and shown[3..15] == model[3..15]
+    expect shown[15..] == usual[15..] and session.answer("map") == usual
+  }
 }
 
 test "the record names each orca that breathed, and none that finished a long run" {
