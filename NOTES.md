@@ -39,6 +39,7 @@ These are beyond the rules in src/help.txt, which the game prints.
 - Of two orcas with no order whose long runs end on one square, the first of X, Y and Z finishes, and the other breathes.
 - Orcas dive past each other, but two can't end a turn on one square. They don't block the seal or the ice.
 - A warning that names a drift ends `, or after a drift.` With no square to name, it's `Beware! The next wave could sink the seal after a drift.`
+- `map x`, `map y` and `map z` print what `map` does, with the 24 columns placed around that orca as they are around the seal, even if that leaves the seal out.
 - Case doesn't matter, `?` is another way to type `help`, and an empty line shows the map. `quit` or the end of input stops the game, with exit code 0.
 - The record is `seed N`, and then a line for each turn that stands, the computer's too, as `hint` would write it. An orca that breathed or tried to is named, and one that finished a long run isn't, so three that all finish are `wait`.
 - With a full breath of less than 6, the record's first line gives that too, as in `seed 7 breath 4`, both for `moves` and in a save. A file that gives none loads with 6, and one that gives anything but 2 to 6 has a bad seed line.
@@ -48,4 +49,4 @@ These are beyond the rules in src/help.txt, which the game prints.
 - `--load` takes any path. It counts the loaded turns without telling them, and then the computer moves if it's due.
 - In a loaded file, a turn may be written in any way that the prompt accepts, but a command isn't a turn. Case, blank lines, spaces around a line, Windows line endings and a byte-order mark don't matter.
 - A bad or missing seed line, a bad `play` line, an illegal turn or a turn after the ending refuses the whole file, with exit code 2, nothing on standard output, and the reason and the first bad line on standard error. Blank lines count, and an all-blank file fails at line 1. An unreadable file, or `--load` with `--seed` or `--breath`, is refused likewise, with no line number.
-- After the ending, the program keeps reading, unless it's `--play neither`. Only `map`, `help` or `?`, an empty line, `quit`, `moves`, `undo`, `redo` and `save` work there.
+- After the ending, the program keeps reading, unless it's `--play neither`. Only `map` (with or without an orca), `help` or `?`, an empty line, `quit`, `moves`, `undo`, `redo` and `save` work there.

@@ -13,7 +13,8 @@ breaking ice toward the shore. Play either side against the computer, or against
 
 It reads and prints whole lines of UTF-8. Type `help` for the rules, which are in
 [src/help.txt](src/help.txt). `try MOVE` shows what a move would do, `hint` gives the computer's
-choice, and `auto` plays it.
+choice, and `auto` plays it. The map follows the seal, and `map x`, `map y` or `map z` shows it once
+around that orca.
 
 `undo` takes back your latest turn, even after the ending, and `redo` reverses that. `moves` prints
 the record, which is the seed and then a line for each turn. `save night` writes it to night.floe in

@@ -54,13 +54,13 @@ fn tile(game: Game, square: Square) -> Text {
   ground.tile
 }
 
-// The view keeps the seal a little west of its middle, since the way ahead matters more.
-fn first_column(game: Game) -> Int {
-  (game.seal.column - 10).clamp(0, sea_columns + shore_columns - view_columns)
+// The view keeps its focus a little west of its middle, since the way ahead matters more.
+fn first_column(focus: Square) -> Int {
+  (focus.column - 10).clamp(0, sea_columns + shore_columns - view_columns)
 }
 
-fn map_lines(game: Game) -> List<Text> {
-  first = first_column(game)
+fn map_lines(game: Game, focus: Square) -> List<Text> {
+  first = first_column(focus)
   var heading = "  "
   for column in first..min(first + view_columns, sea_columns) {
     heading.add("{column + 1} ".pad_start(3))
@@ -102,8 +102,9 @@ fn thaw_line(game: Game) -> Text? {
   "The thaw melts all ice up to column {game.thaw_line()} after the seal's next move."
 }
 
-pub fn draw(game: Game) -> List<Text> {
-  var lines = map_lines(game)
+// The map is placed around the seal, unless it's to follow one of the orcas.
+pub fn draw(game: Game, followed: Int? = none) -> List<Text> {
+  var lines = map_lines(game, followed.map(index => game.pod[index].at) else game.seal)
   lines.push(seal_line(game))
   for index, orca in game.pod { lines.push(orca_line(game, names[index], orca)) }
   if thaw_line(game) is some(line) { lines.push(line) }

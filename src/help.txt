@@ -51,5 +51,7 @@ AT ANY TURN
                   is 1 to 40 letters, digits or hyphens. To resume it, start the
                   game with --load NAME.floe. It keeps your side, unless you
                   give --play too.
-  map, help, quit
+  map             See the sea around the seal.
+  map x           See it around that orca, just this once. Also map y, map z.
+  help, quit
 After the ending, all but try, hint and auto still work, so it can be undone.

@@ -84,6 +84,7 @@ test "a command or a second seed isn't a turn" {
     "save a",
     "moves",
     "map",
+    "map x",
     "hint",
     "help",
     "?",

@@ -90,9 +90,9 @@ fn Session.prompt(self) -> List<Text> {
   lines + ["Round {@game().round}. {question(@game().to_move)}"]
 }
 
-fn map_of(game: Game) -> List<Text> { [""] + chart.draw(game) }
+fn map_of(game: Game, followed: Int? = none) -> List<Text> { [""] + chart.draw(game, followed) }
 
-fn Session.view(self) -> List<Text> { map_of(@game()) + @prompt() }
+fn Session.view(self, followed: Int? = none) -> List<Text> { map_of(@game(), followed) + @prompt() }
 
 // Plays the computer's turns, and shows the game as it stands when a person is next needed.
 pub fn Session.advance(edit self) -> List<Text> uses nothing {
@@ -117,14 +117,23 @@ fn Session.preview(self, line: Str) -> List<Text> {
   events + map_of(trial.game()) + ["{verdict} Nothing has moved yet."] + @prompt()
 }
 
+// Returns the orca that a line such as `map x` names, or none for any other line.
+fn orca_to_map(line: Str) -> Int? {
+  asked = try line.strip_prefix("map ")
+  pod.names.find_where(name => "{name.lower_ascii()}" == asked.trim())
+}
+
 fn Session.obey(edit self, line: Str) -> List<Text> {
   claim if fails { identical(self, old self) }
   claim if line.starts_with("try ") or line is "" | "map" | "help" | "?" | "hint" | "moves" {
     identical(self, old self)
   }
 
+  claim if line is "map x" | "map y" | "map z" { identical(self, old self) }
+
   match line {
     "" | "map" => @view()
+    _ if orca_to_map(line) is some(orca) => @view(followed: orca)
     "help" | "?" => help.lines().map(text => copy text) + @prompt()
     "moves" => @record.lines()
     "undo" => {

@@ -343,6 +343,12 @@ test "an orca that has fallen behind can be seen on a map of its own" {
   expect session.answer("map") == usual
 }
 
+test "a map follows just one orca, and is otherwise refused like any other line" {
+  expect after_typing(7, "map   z ").1 == after_typing(7, "map z").1
+  expect after_typing(7, each("map w", "map xy", "map x y", "mapx")).1
+    == after_typing(7, "nonsense").1
+}
+
 type Column = Int where 0 <= it < 40
 
 test "wherever an orca is, its map shows what the seal's would there, even after the ending" (
@@ -420,7 +426,7 @@ test "playing a turn forgets what could be redone, even if it's the same turn" {
 }
 
 test "a question or a refused line leaves what could be redone" {
-  line = each("try e", "hint", "map", "", "help", "moves", "eee", "nonsense")
+  line = each("try e", "hint", "map", "map y", "", "help", "moves", "eee", "nonsense")
   expect after_typing(7, "wait / stay / undo / {line} / redo").1[0] == "Put back 1 turn."
 }
 
