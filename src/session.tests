@@ -376,6 +376,20 @@ test "wherever an orca is, its map shows what the seal's would there, even after
   }
 }
 
+test "a long run that ice has drifted into is shown as blocked" {
+  typed = "x swim a2 / stay / x swim a7 / stay / x swim a12 / stay / x run s 4"
+  line = "X d12 ●●○○○○ breath 2, on a long run south to e12"
+  expect after_typing(1, typed).1.has(line)
+  expect after_typing(1, "{typed} / drift").1.has("{line}, blocked by ice")
+}
+
+test "with a full breath of 2, the prompt suggests a run of 2" {
+  (full_breath, length) = each((2, 2), (3, 3), (6, 3))
+  var session = Session.new(Record.new(7, full_breath), :both)
+  expect session.advance().last()
+    == "Round 1. Orcas? (xyz swim e3 f3 g3 | xy run e {length}, z breathe | hint | help)"
+}
+
 test "the record names each orca that breathed, and none that finished a long run" {
   (typed, written) = each(
     ("try wait / hint / x run e 7", "seed 4"),
