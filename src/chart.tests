@@ -1,5 +1,8 @@
 import ./layout
+import ./plain_turns { Chase }
+import ./plain_waves { Sea }
 import ./sketch { pack_of, pod_at, square }
+import ./skirmish
 
 test "the map shows each kind of ice, the seal, and orcas in and under it" {
   var game = Game.new(pack_of([".#:^#", "....#"]), pod_at("a1", "b5", "c1"), square("a5"))
@@ -61,4 +64,17 @@ test "the thaw is announced before it starts" {
     == List<Text>.filled(5, "The thaw starts from the west in round 31.")
       + ["The thaw melts all ice up to column 2 after the seal's next move."]
       + ["The thaw melts all ice up to column 4 after the seal's next move."]
+}
+
+test "a long run is shown as blocked just when ice keeps the orca from finishing it" (seed: u64) {
+  game = skirmish.draw(seed)
+  model = Chase.of(game)
+  in_open_sea = Chase { ..model, sea: Sea { ..model.sea, ice: Map() } }
+  for index, orca in game.pod {
+    // A drawn run may lead out of the sea, which no run that was accepted does.
+    if orca.charge is not none and in_open_sea.deed(orca, :carry_on) is none { continue }
+
+    is_blocked = orca.charge is not none and model.deed(orca, :carry_on) is none
+    expect draw(game)[15 + index].ends_with(", blocked by ice") == is_blocked
+  }
 }
