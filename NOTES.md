@@ -1,7 +1,7 @@
 # Notes
 
 ## Open questions about the spec
-None.
+- With a full breath of 2, should the refusals of a line that can't be read suggest a run of 2 too? They say `as in: xy run e 3, z swim f4` and `as in: xyz run e 3`, and the help has the same examples. Here they stay, since the ticket names only the prompt and says that all else stays.
 
 ## Rules that must always hold
 1. Waves combine when, and only when, orcas finish their runs together, side by side, in the same direction.
@@ -33,7 +33,8 @@ These are beyond the rules in src/help.txt, which the game prints.
 - The seal's one or two steps only name a square, so `ne` and `en` are the same move, and it takes whichever way has no ridge.
 - The edges of the sea, other than the shore, stop a sliding seal.
 - A `--breath` that isn't a whole number from 2 to 6 is refused, with exit code 2, nothing on standard output, and a message on standard error that names `--breath`.
-- Under the map, each orca has a dot for each 1 of a full breath. The opening lines and the prompt's examples are the same with any handicap.
+- Under the map, each orca has a dot for each 1 of a full breath. The opening lines are the same with any handicap. The prompt's example is `xy run e 2` with a full breath of 2, and otherwise `xy run e 3`, whatever breath the orcas have left.
+- While ice lies on any square that a long run has left to go, that orca's line ends `, blocked by ice`. It goes by the ice as it is now, before any thaw.
 - The warning, `try`, `hint` and the computer go by the breath that the orcas really have. The computer never holds an orca back for air when its breath is full.
 - Swimming costs no breath. A long run is paid for when it starts, and nothing is given back if another order or drifting ice breaks it off.
 - Of two orcas with no order whose long runs end on one square, the first of X, Y and Z finishes, and the other breathes.

@@ -151,7 +151,8 @@ a name in the current folder that ends in .floe.
 - That the computer's moves are sensible. Against itself, it gets the seal ashore in about one game
   of three. On seeds 1 to 150, that was 34%, and 43%, 46%, 57% and 59% with a breath of 5, 4, 3 and 2.
 - Which values `--breath` accepts, and that the chase gets the full breath that it or a save gives.
-- The seeded seas, the map, the reading of lines and the telling of each turn.
+- The seeded seas, the maps, which long runs are shown as blocked, the prompt's examples, the reading
+  of lines and the telling of each turn.
 - That every save, old or new, loads as the same chase, and that a new one keeps its side. So are
   which files are refused, and what works after the ending.
 - That a save goes to the right file, follows no link, and leaves the old save or the new one after

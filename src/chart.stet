@@ -83,6 +83,9 @@ fn orca_line(game: Game, name: Char, orca: Orca) -> Text {
   if orca.charge is some(charge) {
     finish = orca.at.step(charge.direction, charge.squares_left)
     line.add(", on a long run {charge.direction.name} to {finish.name()}")
+
+    // A run that was accepted stays at sea, so only ice can get in its way.
+    if orca.obstacle(:carry_on, game.pack) is not none { line.add(", blocked by ice") }
   }
 
   line

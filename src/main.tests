@@ -246,6 +246,8 @@ const breath_6: Str = embed "../test/screens/breath_6.txt"
 const side_saved: Str = embed "../test/screens/side_saved.txt"
 const side_loaded: Str = embed "../test/screens/side_loaded.txt"
 const side_overridden: Str = embed "../test/screens/side_overridden.txt"
+const orcas_left_behind: Str = embed "../test/screens/orcas_left_behind.txt"
+const blocked_run: Str = embed "../test/screens/blocked_run.txt"
 
 fn expect_screen(arguments: Str, input: Str, screen: Str) {
   expect run_command(arguments, input: input) == scenarios.CommandResult { stdout: screen }
@@ -416,5 +418,26 @@ test "a seed that's given or loaded keeps its sea, however hopeless" with scenar
     write_file("a", "seed 8\n")
     printed = run_command(each("--seed 8", "--load a"), input: "auto\n").stdout
     expect printed.starts_with("Waves Against the Floe, seed 8.") and printed.contains("SPLASH!")
+  })
+}
+
+test "orcas with a breath of 2 are offered a run of 2, and can be found on their own maps"
+    with scenarios {
+  with_program(() => {
+    expect_screen(
+      "--play both --seed 40 --breath 2",
+      "wait\nee\nwait\nee\nwait\nee\nmap x\nmap\ny swim g2\nMAP Y\n",
+      orcas_left_behind,
+    )
+  })
+}
+
+test "a long run is marked once a drift blocks it, and the orca then only breathes" with scenarios {
+  with_program(() => {
+    expect_screen(
+      "--play both --seed 1",
+      "x swim a2\nstay\nx swim a7\nstay\nx swim a12\nstay\nx run s 4\ndrift\nmap x\nwait\n",
+      blocked_run,
+    )
   })
 }

@@ -69,9 +69,12 @@ fn play_computer(edit record: Record) -> List<Text> {
 
 fn hint(game: Game) -> Text { notation.turn_text(plan(game), game) }
 
-table question(side: Side) -> Str {
-  :orcas => "Orcas? (xyz swim e3 f3 g3 | xy run e 3, z breathe | hint | help)"
-  :seal  => "Seal? (e | ee | ne | g9 | stay | drift | hint | help)"
+fn question(game: Game) -> Text {
+  length = min(pod.run_speed, game.full_breath)
+  match game.to_move {
+    :orcas => "Orcas? (xyz swim e3 f3 g3 | xy run e {length}, z breathe | hint | help)"
+    :seal => "Seal? (e | ee | ne | g9 | stay | drift | hint | help)"
+  }
 }
 
 // Either the ending, or a question for the side that's to move.
@@ -87,7 +90,7 @@ fn Session.prompt(self) -> List<Text> {
     if warning is some(line) { lines.push(line) }
   }
 
-  lines + ["Round {@game().round}. {question(@game().to_move)}"]
+  lines + ["Round {@game().round}. {question(@game())}"]
 }
 
 fn map_of(game: Game, followed: Int? = none) -> List<Text> { [""] + chart.draw(game, followed) }

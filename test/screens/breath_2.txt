@@ -19,7 +19,7 @@ m  ·  ·  ·  ·  ·  ·  ·  ·  ·  ·  ·  ·  ·  ·  ·  ·  ·  ·  ·  �
 X d1  ●● breath 2
 Y g1  ●● breath 2
 Z j1  ●● breath 2
-Round 1. Orcas? (xyz swim e3 f3 g3 | xy run e 3, z breathe | hint | help)
+Round 1. Orcas? (xyz swim e3 f3 g3 | xy run e 2, z breathe | hint | help)
 X swims to f2, Y swims to g2 and Z swims to h2.
 
    1  2  3  4  5  6  7  8  9 10 11 12 13 14 15 16 17 18 19 20 21 22 23 24
