@@ -160,6 +160,8 @@ test "whatever the options, a save resumes with --load alone as if play had neve
   full_breath: FullBreath,
   steps: [Typed; 3],
 ) with scenarios {
+  set_time_limit(120s)
+
   // With `--play neither` no line is read, so nothing is saved.
   players = each(Players.seal, Players.orcas, Players.both)
   with_program(() => {

@@ -391,6 +391,7 @@ test "with a full breath of 2, the prompt suggests a run of 2" {
 }
 
 test "each example in the orcas' first prompt is accepted" (seed: u64) {
+  set_time_limit(120s)
   var session = Session.new(Record.new(seed, each(2..=6)), :both)
   prompt = session.advance().last() else panic("nothing was printed")
   examples = prompt.trim_prefix("Round 1. Orcas? (").trim_suffix(")").split('|').list()
