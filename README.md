@@ -31,7 +31,7 @@ Without `--seed` or `--load`, the program picks the seed. Whatever `--play` is, 
 seed on which the computer's opening, at this chase's full breath, leaves the seal no move that's
 safe from one wave. A drift counts as a move. Only the computer's opening counts, so a person who
 steers the orcas may still find one that leaves no way out. A seed that's given or loaded keeps its
-sea, however hopeless, as seed 8 is.
+sea, however hopeless.
 
 With `--play both --seed 7`, type `xyz swim f3 g3 h3` for the orcas, `stay` for the seal, and then
 `xyz run e 2`:
@@ -113,8 +113,8 @@ Game over. (undo | moves | save NAME | quit)
   This is proved of the moves as the computer foresees them. That it foresees each one rightly, and
   doesn't overlook a drift, is only tested.
 - When the program picks the seed, the seal has such a move after the opening that the computer
-  plans. It checks each seed that it draws, and passes over only those that leave none. This too
-  goes by the moves as the computer foresees them.
+  plans. It checks each seed that it draws, and draws again only after one that leaves none. This
+  too goes by the moves as the computer foresees them.
 
 **Taking back, saving and resuming**
 - After any undo, redo or load, the record's turns are all legal, and none follows the ending. The
@@ -153,9 +153,10 @@ a name in the current folder that ends in .floe.
 - Which values `--breath` accepts, and that the chase gets the full breath that it or a save gives.
 - The seeded seas, the maps, which long runs are shown as blocked, the prompt's examples, the reading
   of lines and the telling of each turn.
-- That every save, old or new, loads as the same chase, and that a new one keeps its side. So are
-  which files are refused, and what works after the ending.
+- That every save, old or new, loads as the same chase, and that a new one keeps its side.
+- Which files are refused, and what works after the ending.
 - That a save goes to the right file, follows no link, and leaves the old save or the new one after
   a kill, a power cut or a disk fault.
+- That a seed that's given or loaded is kept, even if it's hopeless.
 - That a seed replays a game. The compiler does check that laying out a sea and answering any line
   but `save` use no clock, outside chance or other input.
