@@ -443,3 +443,77 @@ test "a long run is marked once a drift blocks it, and the orca then only breath
     )
   })
 }
+
+const tries: Str = embed "../test/screens/tries.txt"
+const shore: Str = embed "../test/screens/shore.txt"
+const thaw: Str = embed "../test/screens/thaw.txt"
+const orders_refused: Str = embed "../test/screens/orders_refused.txt"
+const moves_refused: Str = embed "../test/screens/moves_refused.txt"
+
+test "either side can try its moves, and none of them is recorded" with scenarios {
+  with_program(() => {
+    expect_screen(
+      "--play both --seed 7",
+      "xyz swim f3 g3 h3\ntry ww\ntry drift\nstay\n"
+        + "TRY  xyz run e 2\ntry x run e 2\ntry xyz run e 3\ntry\nmoves\n",
+      tries,
+    )
+  })
+}
+
+test "the seal drifts until it's jammed, goes ashore, and the won game is saved" with scenarios {
+  with_program(() => {
+    moves = "e ee ne ee ee ee ee ee ee ee ee ss ee ee ee ee ee drift".words()
+    near = "seed 1\nplay both\n" + moves.map(move => "wait\n{move}\n").join("") + "wait\n"
+    write_file("near.floe", near)
+    expect_screen(
+      "--load near.floe",
+      "drift\nwait\ndrift\ntry e\ne\ntry e\nmap  z\nSAVE\tWon\nundo\n",
+      shore,
+    )
+    expect read_file("Won.floe") == near.replace("wait", "xyz breathe") + "drift\nxyz breathe\ne\n"
+  })
+}
+
+test "the thaw is announced, and takes a seal that never moves" with scenarios {
+  with_program(() => {
+    write_file("late.floe", "seed 7\nplay both\nwait\n" + "stay\nwait\n".repeat(29))
+    expect_screen("--load late.floe", "stay\nwait\n".repeat(4) + "stay\n", thaw)
+  })
+}
+
+test "each of the orcas' refused lines has its reason, and none is recorded" with scenarios {
+  with_program(() => {
+    expect_screen(
+      "--play both --seed 7 --breath 2",
+      "x swim d7\ny swim g6\nx run e 1\nx run e 3\nx run w 2\nx swim f2, y swim f2\n"
+        + "x run e\nxy swim f4\nx breathe, xy run e 2\nee\nmoves\n",
+      orders_refused,
+    )
+  })
+}
+
+test "each of the seal's refused lines has its reason, even if it's nearly a command"
+    with scenarios {
+  with_program(() => {
+    expect_screen(
+      "--play both --seed 24",
+      "wait\neee\ng11\nee\nww\nwait\nw\nx breathe\nmap xy\nsaved\ntry save a\nundo 2\nmoves\n",
+      moves_refused,
+    )
+  })
+}
+
+test "a second seed, a late side or too much breath refuses a load" with scenarios {
+  with_program(() => {
+    (options, text, named) = each(
+      (" --seed 7", "seed 7\n", "--seed"),
+      ("", "seed 7\n\nwait\nplay both\nstay\n", "line 4"),
+      ("", "\nseed 7 breath 7\nplay both\n", "line 2"),
+    )
+
+    write_file("a.floe", text)
+    result = run_command("--load a.floe{options}")
+    expect result.exit_code == 2 and result.stdout == "" and result.stderr.contains(named)
+  })
+}
