@@ -2,10 +2,12 @@ import cli
 import io
 import system
 import ./opening
+import ./players { Players }
 import ./pod { FullBreath, max_breath }
 import ./record { Record }
+import ./save_format { BadLine, Save }
 import ./saves
-import ./session { Players, Session }
+import ./session { Session }
 import ./story
 
 // Waves Against the Floe: three orcas try to wash a seal off the ice before it reaches the shore.
@@ -38,17 +40,16 @@ fn main() -> u8 {
 
   options = cli.read<Options>("floe") catch e { return cli.report(e) }
   start = if options.load is some(file) {
-    saves.load(system.any_path(file.text())) catch e {
+    save_format.parse_save(saves.load(system.any_path(file.text()))) catch e {
       return match e {
-        saves.BadLine(bad) =>
-          io.report(2, "floe: line {bad.number}: {system.unquoted_line(bad.reason)}")
+        BadLine(bad) => io.report(2, "floe: line {bad.number}: {system.unquoted_line(bad.reason)}")
         io.Error(error) => io.report(2, "floe: {error}")
       }
     }
   } else {
     full_breath = options.breath else max_breath
     seed = options.seed else opening.pick_seed(full_breath)
-    saves.Save { record: Record.new(seed, full_breath) }
+    Save { record: Record.new(seed, full_breath) }
   }
 
   Console.print("Waves Against the Floe, seed {start.record.seed}.")
@@ -63,7 +64,7 @@ fn main() -> u8 {
     bytes = input.read_line() else break
     line = bytes.utf8_lossy()
     if saves.name_asked(line) is some(name) {
-      Console.print(saves.save(name, session.record, session.players))
+      Console.print(saves.save(name, save_format.file_text(session.record, session.players)))
     } else {
       print_lines(session.answer(line))
     }

@@ -1,7 +1,6 @@
 // The record of a chase: its seed and full breath, its turns, and the game as each turn left it.
 import ./game { Game, Side, Turn }
 import ./layout
-import ./notation
 import ./pod { FullBreath, max_breath }
 import ./waves { Impact }
 
@@ -30,6 +29,8 @@ pub fn Record.new(seed: u64, full_breath: FullBreath = max_breath) -> Record {
 }
 
 pub fn Record.game(self) -> read Game { @games[@standing] }
+
+pub fn Record.game_after(self, turns: Size) -> read Game { @games[turns] }
 
 pub fn Record.turns(self) -> [Turn] { @played[..@standing] }
 
@@ -83,11 +84,4 @@ pub fn Record.redo(edit self) -> Int {
   before = @standing
   @standing = @before_undos.pop() else fail Refusal.nothing_to_redo
   @standing - before
-}
-
-pub fn Record.lines(self) -> List<Text> {
-  handicap = if @full_breath < max_breath { " breath {@full_breath}" } else { "" }
-  var lines: List<Text> = ["seed {@seed}{handicap}"]
-  for index, turn in @turns() { lines.push(notation.turn_text(turn, @games[index])) }
-  lines
 }

@@ -1,26 +1,18 @@
 // Answers each line that's typed with the lines to print.
 import ./chart
 import ./escape
-import ./game { Game, Side, Turn }
+import ./game { Game, Turn }
 import ./hunt
 import ./notation
+import ./players { Players, is_human }
 import ./pod
 import ./prospects
 import ./record { Record }
+import ./save_format
 import ./seal
 import ./story
 
 const help: Str = embed "help.txt"
-
-// The sides that people play. The computer takes the rest.
-pub type Players = seal | orcas | both | neither
-
-table is_human(players: Players, side: Side) -> Bool {
-  :both  | _      => true
-  :seal  | :seal  => true
-  :orcas | :orcas => true
-  _      | _      => false
-}
 
 pub type Session {
   pub readonly record: Record,
@@ -138,7 +130,7 @@ fn Session.obey(edit self, line: Str) -> List<Text> {
     "" | "map" => @view()
     _ if orca_to_map(line) is some(orca) => @view(followed: orca)
     "help" | "?" => help.lines().map(text => copy text) + @prompt()
-    "moves" => @record.lines()
+    "moves" => save_format.record_lines(@record)
     "undo" => {
       count = @record.undo(side => is_human(@players, side))
       ["Took back {story.turns(count)}."] + @view()

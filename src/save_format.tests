@@ -9,7 +9,7 @@ test "a record may be written as people would edit it" {
     "\n \t\r\n  Seed \t 007 \n\n z breathe , x  breathe\n\teast north \n\n",
   )
 
-  expect parse_save(text).record.lines() == ["seed 7", "xyz breathe", "ne"]
+  expect record_lines(parse_save(text).record) == ["seed 7", "xyz breathe", "ne"]
 }
 
 test "a bad or missing seed is refused at its line" {
@@ -37,7 +37,7 @@ test "a record gives its full breath after its seed, unless that's 6" {
   )
 
   loaded = parse_save(text).record
-  expect loaded.lines() == [written] and loaded.game().full_breath == full_breath
+  expect record_lines(loaded) == [written] and loaded.game().full_breath == full_breath
 }
 
 test "a bad full breath is refused at its line" {
@@ -58,7 +58,8 @@ test "the line after the seed may name any side, as people would edit it" {
   players = each(Players.all)
   line = each("play {players.name}", "\n \r\n  PLAY \t {players.name.upper_ascii()} \r\n")
   loaded = parse_save("\nseed 7 breath 4\n{line}\nwait")
-  expect loaded.players == players and loaded.record.lines() == ["seed 7 breath 4", "xyz breathe"]
+  expect loaded.players == players
+    and record_lines(loaded.record) == ["seed 7 breath 4", "xyz breathe"]
 }
 
 test "a side that's unknown or out of place is refused at its line" {
@@ -126,5 +127,5 @@ test "the record of a drawn chase loads as the same turns, games and side" (
   expect parse_save(file_text(played, players)) == Save { record: played, players }
 
   // What `moves` prints is also how every save was written before saves kept the side.
-  expect parse_save(played.lines().join("\n")) == Save { record: played, players: :seal }
+  expect parse_save(record_lines(played).join("\n")) == Save { record: played, players: :seal }
 }
