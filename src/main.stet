@@ -62,12 +62,7 @@ fn main() -> u8 {
   print_lines(session.advance())
   while not session.is_over() {
     bytes = input.read_line() else break
-    line = bytes.utf8_lossy()
-    if saves.name_asked(line) is some(name) {
-      Console.print(saves.save(name, save_format.file_text(session.record, session.players)))
-    } else {
-      print_lines(session.answer(line))
-    }
+    print_lines(session.answer(bytes.utf8_lossy()))
   }
 
   0

@@ -51,10 +51,10 @@ pub fn move_text(move: Move, from: Square) -> Text {
   text
 }
 
+pub fn parse_orca(letter: Char) -> Int? { names.find_where(name => name.lower_ascii() == letter) }
+
 fn parse_orcas(word: Str) -> List<Int> {
-  word.char_list().map(letter => {
-    names.find_where(name => name.lower_ascii() == letter) else fail Mistake.not_an_order
-  })
+  word.char_list().map(letter => parse_orca(letter) else fail Mistake.not_an_order)
 }
 
 // Returns an order for each of the `count` orcas that were named before these words.

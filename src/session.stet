@@ -1,5 +1,6 @@
 // Answers each line that's typed with the lines to print.
 import ./chart
+import ./commands { Action, Command, Question }
 import ./escape
 import ./game { Game, Turn }
 import ./hunt
@@ -9,6 +10,7 @@ import ./pod
 import ./prospects
 import ./record { Record }
 import ./save_format
+import ./saves
 import ./seal
 import ./story
 
@@ -112,48 +114,62 @@ fn Session.preview(self, line: Str) -> List<Text> {
   events + map_of(trial.game()) + ["{verdict} Nothing has moved yet."] + @prompt()
 }
 
-// Returns the orca that a line such as `map x` names, or none for any other line.
-fn orca_to_map(line: Str) -> Int? {
-  asked = try line.strip_prefix("map ")
-  pod.names.find_where(name => "{name.lower_ascii()}" == asked.trim())
+fn Session.reply(self, asked: Question) -> List<Text> uses nothing {
+  match asked {
+    :map(orca) => @view(followed: orca)
+    :help => help.lines().map(text => copy text) + @prompt()
+    :moves => save_format.record_lines(@record)
+    :hint => ["The computer would play: {hint(@game())}"]
+    :preview(turn) => @preview(turn)
+  }
 }
 
-fn Session.obey(edit self, line: Str) -> List<Text> {
+fn Session.act(edit self, action: Action) -> List<Text> uses nothing {
   claim if fails { identical(self, old self) }
-  claim if line.starts_with("try ") or line is "" | "map" | "help" | "?" | "hint" | "moves" {
-    identical(self, old self)
-  }
 
-  claim if line is "map x" | "map y" | "map z" { identical(self, old self) }
-
-  match line {
-    "" | "map" => @view()
-    _ if orca_to_map(line) is some(orca) => @view(followed: orca)
-    "help" | "?" => help.lines().map(text => copy text) + @prompt()
-    "moves" => save_format.record_lines(@record)
-    "undo" => {
+  match action {
+    :play(turn) => play_line(edit @record, turn) + @advance()
+    :auto => play_computer(edit @record) + @advance()
+    :undo => {
       count = @record.undo(side => is_human(@players, side))
       ["Took back {story.turns(count)}."] + @view()
     }
-    "redo" => {
+    :redo => {
       count = @record.redo()
       ["Put back {story.turns(count)}."] + @view()
     }
-    "quit" => {
+    :quit => {
       @has_quit = true
       []
     }
-    _ if @game().ending() is not none => fail record.Refusal.chase_over
-    "hint" => ["The computer would play: {hint(@game())}"]
-    "auto" => play_computer(edit @record) + @advance()
-    _ if line.strip_prefix("try ") is some(move) => @preview(move.trim())
-    else => play_line(edit @record, line) + @advance()
   }
 }
 
-pub fn Session.answer(edit self, line: Str) -> List<Text> uses nothing {
+fn Session.save(self, name: Str) -> List<Text> {
+  file = saves.save(name, save_format.file_text(@record, @players))
+  ["Saved to {file}."]
+}
+
+// Only `act` may edit the session, and only `save` may reach anything outside it.
+fn Session.obey(edit self, command: Command) -> List<Text> {
+  claim if fails or command is not :act(_) { identical(self, old self) }
+  claim if command is not :save(_) { Session.save never called }
+
+  if @game().ending() is not none and not command.works_after_ending() {
+    fail record.Refusal.chase_over
+  }
+
+  match command {
+    :ask(asked) => @reply(asked)
+    :act(action) => @act(action)
+    :save(name) => @save(name)
+  }
+}
+
+pub fn Session.answer(edit self, line: Str) -> List<Text> uses files {
   require not @is_over()
   claim if Session.obey failed _ { identical(self, old self) }
+  claim never uses files except [Session.save]
 
-  story.explaining(() => @obey(line.trim().lower_ascii())) catch e { ["No. {e.reason}"] }
+  story.explaining(() => @obey(commands.parse(line))) catch e { ["No. {e.reason}"] }
 }

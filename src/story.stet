@@ -5,6 +5,7 @@ import ./ice { Pack }
 import ./notation
 import ./pod { Orders, Pod, names }
 import ./record
+import ./saves
 import ./seal
 import ./waves { Impact }
 
@@ -98,6 +99,13 @@ table record_refusal(refusal: record.Refusal) -> Str {
   :chase_over      => "The chase is over."
 }
 
+fn save_refusal(refusal: saves.Refusal) -> Text {
+  match refusal {
+    :bad_name => "A name is 1 to {saves.longest_name} letters, digits or hyphens."
+    :not_written(file) => "Can't save to {file}."
+  }
+}
+
 table seal_refusal(refusal: seal.Refusal) -> Str {
   :too_far      => "The seal can go only two steps in a turn."
   :no_footing   => "There's no ice there."
@@ -125,7 +133,7 @@ pub data Refused { reason: Text }
 
 // Makes the attempt, and if it's refused, fails with the reason in words.
 pub fn explaining<T>(
-  attempt: fn() -> T fails notation.Mistake | pod.Refusal | seal.Refusal | record.Refusal,
+  attempt: fn() -> T fails notation.Mistake | pod.Refusal | seal.Refusal | record.Refusal | saves.Refusal,
 ) -> T {
   attempt() catch e {
     reason: Text = match e {
@@ -133,6 +141,7 @@ pub fn explaining<T>(
       pod.Refusal(refusal) => orca_refusal(refusal)
       seal.Refusal(refusal) => seal_refusal(refusal)
       record.Refusal(refusal) => record_refusal(refusal)
+      saves.Refusal(refusal) => save_refusal(refusal)
     }
 
     fail Refused { reason }
