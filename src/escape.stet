@@ -2,8 +2,9 @@
 import ./game { Game }
 import ./geometry { sea_columns }
 import ./pod
-import ./prospects { Routes, after_move, exposure, strikes }
+import ./routes { Routes }
 import ./seal { Move }
+import ./threats { exposure, find_threats, threats_tell_danger }
 
 // What the seal minds, where 10 is one more turn on the way to the shore.
 const turn_cost = 10
@@ -14,7 +15,7 @@ data Cost { is_thawed: Bool = false, splashes: Size = 0, points: Int = 0 }
 Cost is Ordered
 
 pub spec fn is_safe_move(game: Game, move: Move) -> Bool {
-  after_move(game, move) is some(after)
+  game.after_move(move) is some(after)
     and after.ending() != :splash
     and not pod.one_wave_can_sink(after.pod, after.pack, after.seal)
 }
@@ -23,9 +24,9 @@ fn Cost.is_safe(self) -> Bool { not @is_thawed and @splashes == 0 }
 
 fn move_cost(game: Game, move: Move, routes: Routes) -> Cost? {
   claim (result is some(cost) and cost.is_safe()) == is_safe_move(game, move)
-  claim (result is none) == (after_move(game, move) is none)
+  claim (result is none) == (game.after_move(move) is none)
 
-  after = try after_move(game, move)
+  after = try game.after_move(move)
   if after.ending() is some(ending) { return Cost { is_thawed: ending == :splash } }
 
   // A drift counts as progress even if it ends in a jam, or the seal would never make it.
@@ -35,17 +36,17 @@ fn move_cost(game: Game, move: Move, routes: Routes) -> Cost? {
     routes.turns_from(after.seal)
   }
 
-  threats = strikes(after.pod, after.pack)
-  proof prospects.strikes_tell_danger(after.pod, after.pack, threats)
+  threats = find_threats(after.pod, after.pack)
+  proof threats_tell_danger(after.pod, after.pack, threats)
   Cost {
-    splashes: threats.count(strike => strike.wave.forecast(after.pack, after.seal) is none),
+    splashes: threats.count(threat => threat.wave.forecast(after.pack, after.seal) is none),
     points: turns * turn_cost + exposure(after.pack, after.seal) * exposure_cost,
   }
 }
 
 pub fn plan(game: Game) -> Move {
   require game.ending() is none and game.to_move == :seal
-  claim after_move(game, result) is not none
+  claim game.after_move(result) is not none
   claim every move: Move {
     if is_safe_move(game, move) { is_safe_move(game, result) }
   }
@@ -53,12 +54,12 @@ pub fn plan(game: Game) -> Move {
   routes = Routes.new(game.pack)
   moves = [Move.drift] + game.seal.squares_within(seal.stride).map(to => Move.go(to))
   prove every move: Move {
-    if after_move(game, move) is not none { moves.has(move) }
+    if game.after_move(move) is not none { moves.has(move) }
   }
 
   var best = Move.go(game.seal), lowest = Cost { is_thawed: true, points: Int.max_value() }
   for index, move in moves {
-    invariant best == :go(game.seal) or after_move(game, best) is not none
+    invariant best == :go(game.seal) or game.after_move(best) is not none
     invariant if lowest.is_safe() {
       is_safe_move(game, best)
     } else {

@@ -175,6 +175,15 @@ pub fn Game.move_seal(edit self, move: seal.Move) {
   if @ending() is none { @round += 1 }
 }
 
+// The game as the seal's move would leave it, or none if the move is refused.
+pub fn Game.after_move(self, move: seal.Move) -> Game? {
+  claim if move is :go(to) { (result is not none) == seal.is_in_reach(@pack, @seal, to) }
+
+  var after = copy self
+  after.move_seal(move) catch seal.Refusal(_) { return none }
+  after
+}
+
 // Returns what each of the turn's waves did.
 pub fn Game.play(edit self, turn: Turn) -> List<Impact> {
   match turn {

@@ -7,12 +7,12 @@ import ./hunt
 import ./notation
 import ./players { Players, is_human }
 import ./pod
-import ./prospects
 import ./record { Record }
 import ./save_format
 import ./saves
 import ./seal
 import ./story
+import ./warning
 
 const help: Str = embed "help.txt"
 
@@ -80,8 +80,8 @@ fn Session.prompt(self) -> List<Text> {
 
   var lines = List<Text>()
   if @game().to_move == :seal {
-    warning = story.warning(prospects.traps(@game()), prospects.is_drift_a_trap(@game()))
-    if warning is some(line) { lines.push(line) }
+    beware = story.warning_line(warning.traps(@game()), warning.is_drift_a_trap(@game()))
+    if beware is some(line) { lines.push(line) }
   }
 
   lines + ["Round {@game().round}. {question(@game())}"]

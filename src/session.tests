@@ -277,11 +277,11 @@ test "a drift that's jammed isn't named" {
 }
 
 test "a drift onto a square that melts first isn't named" {
-  (round, warning) =
+  (round, expected) =
     each((31, "Beware! The next wave could sink the seal after a drift."), (32, ""))
   position = game.seal_to_move(pack_of([".#"]), pod_at("a8", "b8", "m1"), square("a2"), round)
   var session = session_at(position, :both)
-  expect session.answer("map").filter(line => line.starts_with("Beware!")).join("\n") == warning
+  expect session.answer("map").filter(line => line.starts_with("Beware!")).join("\n") == expected
 }
 
 test "where a person's orders would sink the seal, so does the hint" {
@@ -318,8 +318,8 @@ test "the warning goes by the ice that the thaw will leave, and names no square 
 }
 
 // The moves that a warning names, in its order.
-fn moves_named(warning: Str) -> List<seal.Move> {
-  warning.words().filter_map(word => {
+fn moves_named(line: Str) -> List<seal.Move> {
+  line.words().filter_map(word => {
     name = word.trim_suffix(",").trim_suffix(".")
     if name == "drift" { seal.Move.drift } else { seal.Move.go(try geometry.parse_square(name)) }
   })

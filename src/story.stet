@@ -77,7 +77,7 @@ pub fn seal_turn(move: seal.Move, from: Square) -> Text {
 pub const thawed = "The thaw melts the ice under it."
 
 // Returns none if there's nothing to warn of.
-pub fn warning(traps: [Square], is_drift_a_trap: Bool) -> Text? {
+pub fn warning_line(traps: [Square], is_drift_a_trap: Bool) -> Text? {
   var dangers = List<Text>()
   if not traps.is_empty() {
     dangers.push("at {listed(traps.map(square => square.name()))}")

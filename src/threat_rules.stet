@@ -1,5 +1,5 @@
-// The terms and lemmas by which `strikes` is proved to find every single wave, and no other.
-part of prospects
+// The terms and lemmas by which `find_threats` is proved to find every single wave, and no other.
+part of threats
 
 spec fn is_dash(orcas: Pod, pack: Pack, dash: Dash) -> Bool {
   0 <= dash.orca < pod_size
@@ -67,19 +67,19 @@ proof fn wave_comes_from_line(orcas: Pod, pack: Pack, orders: Orders, wave: Wave
   prove every finish in wave.finishes { is_dash(orcas, pack, dash_behind(orcas, orders, finish)) }
 }
 
-pub spec fn are_all_strikes(orcas: Pod, pack: Pack, found: [Strike]) -> Bool {
-  (every strike in found { pod.raises_only(orcas, strike.orders, pack, strike.wave) })
+pub spec fn are_all_threats(orcas: Pod, pack: Pack, found: [Threat]) -> Bool {
+  (every threat in found { pod.raises_only(orcas, threat.orders, pack, threat.wave) })
     and every orders: Orders {
       every wave: Wave {
-        if pod.raises_only(orcas, orders, pack, wave) { found.any(strike => strike.wave == wave) }
+        if pod.raises_only(orcas, orders, pack, wave) { found.any(threat => threat.wave == wave) }
       }
     }
 }
 
-pub proof fn strikes_tell_danger(orcas: Pod, pack: Pack, found: [Strike]) {
-  require are_all_strikes(orcas, pack, found)
+pub proof fn threats_tell_danger(orcas: Pod, pack: Pack, found: [Threat]) {
+  require are_all_threats(orcas, pack, found)
   claim every at: Square {
     pod.one_wave_can_sink(orcas, pack, at)
-      == (pack.has_ice(at) and found.any(strike => strike.wave.sinks(pack, at)))
+      == (pack.has_ice(at) and found.any(threat => threat.wave.sinks(pack, at)))
   }
 }

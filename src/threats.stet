@@ -1,15 +1,13 @@
-// What both computer players want to know: which waves could come next, and how far off safety is.
-import ./game { Game }
-import ./geometry { Direction, Square, sea_columns }
+// Finds the waves that the orcas could raise next.
+import ./geometry { Direction, Square }
 import ./ice { Pack }
 import ./pod { Orders, Pod, end_of, pod_size, run_ended, run_speed, shortest_run, swim_range }
-import ./seal { Move }
 import ./waves { Finish, Wave }
 
-part strike_rules
+part threat_rules
 
 // A wave that the orcas can raise in one turn, and the orders that do it.
-pub data Strike { wave: Wave, orders: Orders }
+pub data Threat { wave: Wave, orders: Orders }
 
 // One way for one orca to finish a run this turn.
 data Dash { orca: Int, order: pod.Order, finish: Finish }
@@ -166,11 +164,11 @@ fn lines_heading(orcas: Pod, pack: Pack, direction: Direction) -> List<List<Dash
 }
 
 // Returns none if the other orcas can't keep out of the line's way.
-fn strike_of(orcas: Pod, pack: Pack, line: [Dash]) -> Strike? {
+fn threat_of(orcas: Pod, pack: Pack, line: [Dash]) -> Threat? {
   proved require pod.are_apart(orcas) and is_line(orcas, pack, line)
-  claim if result is some(strike) {
-    strike.wave.finishes == line.map(dash => dash.finish)
-      and pod.raises_only(orcas, strike.orders, pack, strike.wave)
+  claim if result is some(threat) {
+    threat.wave.finishes == line.map(dash => dash.finish)
+      and pod.raises_only(orcas, threat.orders, pack, threat.wave)
   }
 
   claim every goal: Orders {
@@ -196,35 +194,35 @@ fn strike_of(orcas: Pod, pack: Pack, line: [Dash]) -> Strike? {
   }
 
   prove waves.are_same_runs(pod.runs_ended(orcas, orders), finishes)
-  Strike { wave: waves.combine(finishes)[0], orders }
+  Threat { wave: waves.combine(finishes)[0], orders }
 }
 
 // Every wave that the orcas could raise this turn, one at a time.
-pub fn strikes(orcas: Pod, pack: Pack) -> List<Strike> {
+pub fn find_threats(orcas: Pod, pack: Pack) -> List<Threat> {
   proved require pod.are_apart(orcas)
-  claim are_all_strikes(orcas, pack, result)
+  claim are_all_threats(orcas, pack, result)
 
   lines = Direction.all.flat_map(direction => lines_heading(orcas, pack, direction))
   prove every line: List<Dash> {
     if is_line(orcas, pack, line) { lines.has(line) }
   }
 
-  var found = List<Strike>()
+  var found = List<Threat>()
   for index, line in lines {
     invariant every done in lines[..index] {
       every goal: Orders {
         if pod.are_legal(orcas, goal, pack) and is_ordered(done, goal) {
-          found.any(strike => strike.wave.finishes == done.map(dash => dash.finish))
+          found.any(threat => threat.wave.finishes == done.map(dash => dash.finish))
         }
       }
     }
 
-    if strike_of(orcas, pack, line) is some(strike) { found.push(strike) }
+    if threat_of(orcas, pack, line) is some(threat) { found.push(threat) }
   }
 
   prove every orders: Orders {
     every wave: Wave {
-      if pod.raises_only(orcas, orders, pack, wave) { found.any(strike => strike.wave == wave) }
+      if pod.raises_only(orcas, orders, pack, wave) { found.any(threat => threat.wave == wave) }
     }
   } by {
     wave_comes_from_line(orcas, pack, orders, wave)
@@ -232,88 +230,6 @@ pub fn strikes(orcas: Pod, pack: Pack) -> List<Strike> {
   }
 
   found
-}
-
-// The squares in the seal's reach on which one of those waves would sink it. The thaw comes between
-// the seal's move and the wave, so this goes by the ice that will be left.
-pub fn traps(game: Game) -> List<Square> {
-  require game.to_move == :seal
-  claim every to: Square {
-    result.has(to)
-      == (seal.is_in_reach(game.pack, game.seal, to)
-        and pod.one_wave_can_sink(game.pod, game.thawed_pack(), to))
-  }
-
-  left = game.thawed_pack()
-  threats = strikes(game.pod, left)
-  proof strikes_tell_danger(game.pod, left, threats)
-  seal.destinations(game.pack, game.seal).filter(to => {
-    left.has_ice(to) and threats.any(strike => strike.wave.forecast(left, to) is none)
-  })
-}
-
-// Returns none if the move is refused.
-pub fn after_move(game: Game, move: Move) -> Game? {
-  claim if move is :go(to) {
-    (result is not none) == seal.is_in_reach(game.pack, game.seal, to)
-  }
-
-  var after = copy game
-  after.move_seal(move) catch seal.Refusal(_) { return none }
-  after
-}
-
-// A drift moves the ice too, so the orcas' runs are found anew.
-pub fn is_drift_a_trap(game: Game) -> Bool {
-  require game.ending() is none and game.to_move == :seal
-  claim result
-    == (after_move(game, :drift) is some(after)
-      and pod.one_wave_can_sink(after.pod, after.pack, after.seal))
-
-  drifted = after_move(game, :drift) else return false
-  threats = strikes(drifted.pod, drifted.pack)
-  proof strikes_tell_danger(drifted.pod, drifted.pack, threats)
-  drifted.pack.has_ice(drifted.seal)
-    and threats.any(strike => strike.wave.forecast(drifted.pack, drifted.seal) is none)
-}
-
-// About how many turns an undisturbed seal needs to reach the shore from each square of ice.
-pub type Routes { turns: Map<Square, Int> }
-
-pub fn Routes.new(pack: Pack) -> Routes {
-  // The seal can step ashore from the last columns, or drift there if its floe isn't jammed.
-  var turns = Map<Square, Int>(), seen = Set<Square>()
-  for start, _ in pack.squares {
-    if seen.has(start) { continue }
-    floe = pack.floe(start)
-    seen.add_all(floe)
-    can_drift = not pack.is_jammed(start, :east)
-    for square in floe {
-      columns_left = sea_columns - square.column
-      if can_drift or columns_left == 1 { turns[square] = columns_left }
-    }
-  }
-
-  // The seal's moves can all be made in reverse, so this works back from the squares above.
-  var waiting = Deque<Square>()
-  for square in turns.keys().sorted_by(square => turns[square]) { waiting.push_back(square) }
-  while waiting.pop_front() is some(square) {
-    through = turns[square] + 1
-    for from in seal.destinations(pack, square) {
-      is_shorter = turns.get(from).map(known => through < known) else true
-      if is_shorter and pack.has_ice(from) {
-        turns[from] = through
-        waiting.push_back(from)
-      }
-    }
-  }
-
-  Routes { turns }
-}
-
-// A floe is only ever jammed by ice that leads to the shore, so every square of ice has a route.
-pub fn Routes.turns_from(self, square: Square) -> Int {
-  if square.is_ashore() { 0 } else { @turns[square] }
 }
 
 // From how many sides a wave of all three orcas would sink a seal on this square, if they had room.
