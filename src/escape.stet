@@ -4,7 +4,7 @@ import ./geometry { sea_columns }
 import ./pod
 import ./routes { Routes }
 import ./seal { Move }
-import ./threats { exposure, find_threats, threats_tell_danger }
+import ./threats { Threats, exposure }
 
 // What the seal minds, where 10 is one more turn on the way to the shore.
 const turn_cost = 10
@@ -36,10 +36,8 @@ fn move_cost(game: Game, move: Move, routes: Routes) -> Cost? {
     routes.turns_from(after.seal)
   }
 
-  threats = find_threats(after.pod, after.pack)
-  proof threats_tell_danger(after.pod, after.pack, threats)
   Cost {
-    splashes: threats.count(threat => threat.wave.forecast(after.pack, after.seal) is none),
+    splashes: Threats(after.pod, after.pack).count_sinking(after.seal),
     points: turns * turn_cost + exposure(after.pack, after.seal) * exposure_cost,
   }
 }

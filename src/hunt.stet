@@ -5,7 +5,7 @@ import ./geometry { Direction, Square }
 import ./pod { Order, Orders, all_breathe, pod_size, run_speed, shortest_run, swim_range }
 import ./routes { Routes }
 import ./seal
-import ./threats { exposure, find_threats, threats_tell_danger }
+import ./threats { Threats, exposure, threats_tell_danger }
 import ./waves
 
 // Each way to give the orcas their places in a line.
@@ -133,13 +133,13 @@ fn candidates(game: Game) -> Set<Orders> {
   }
 
   var found = Set.of([all_breathe])
-  singles = find_threats(game.pod, game.pack)
-  proof threats_tell_danger(game.pod, game.pack, singles)
-  prove every threat in singles {
+  threats = Threats(game.pod, game.pack)
+  proof threats_tell_danger(threats)
+  prove every threat in threats.all {
     if threat.wave.sinks(game.pack, game.seal) { is_sure_win(game, threat.orders) }
   }
 
-  plans = singles.map(threat => threat.orders) + long_runs(game) + line_ups(game)
+  plans = threats.all.map(threat => threat.orders) + long_runs(game) + line_ups(game)
   for index, orders in plans {
     invariant every done in plans[..index] { found.has(done) }
 
@@ -151,7 +151,7 @@ fn candidates(game: Game) -> Set<Orders> {
 
   // With no line-up in reach, the pod gathers somewhere around the seal's way ahead.
   for direction in Direction.all {
-    invariant every threat in singles { found.has(threat.orders) }
+    invariant every threat in threats.all { found.has(threat.orders) }
 
     goal = game.seal.step(:east, seal.stride).step(direction, close_enough)
     found.add(with_followers(game, all_breathe, goal, 1))
@@ -162,15 +162,15 @@ fn candidates(game: Game) -> Set<Orders> {
 
 // How good things are for the orcas if the seal, which is to move, makes its best reply.
 fn pressure(game: Game, routes: Routes) -> Int {
-  threats = find_threats(game.pod, game.pack)
+  threats = Threats(game.pod, game.pack)
   var best_reply = splash_value / 2, open_squares = 0
   for to in seal.destinations(game.pack, game.seal) {
     if to.is_ashore() { return -splash_value }
-    if threats.any(threat => threat.wave.forecast(game.pack, to) is none) { continue }
+    if threats.can_sink(to) { continue }
     open_squares += 1
 
     // A wave that wouldn't sink the seal may still do harm.
-    height = threats.map(threat => threat.wave.height_at(game.pack, to)).max() else 0
+    height = threats.all.map(threat => threat.wave.height_at(game.pack, to)).max() else 0
     value = routes.turns_from(to) * turn_value + (exposure(game.pack, to) + height) * exposure_value
     best_reply = min(best_reply, value)
   }

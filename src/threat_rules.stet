@@ -76,10 +76,9 @@ pub spec fn are_all_threats(orcas: Pod, pack: Pack, found: [Threat]) -> Bool {
     }
 }
 
-pub proof fn threats_tell_danger(orcas: Pod, pack: Pack, found: [Threat]) {
-  require are_all_threats(orcas, pack, found)
+pub proof fn threats_tell_danger(found: Threats) {
   claim every at: Square {
-    pod.one_wave_can_sink(orcas, pack, at)
-      == (pack.has_ice(at) and found.any(threat => threat.wave.sinks(pack, at)))
+    pod.one_wave_can_sink(found.orcas, found.pack, at)
+      == (found.pack.has_ice(at) and found.all.any(threat => threat.wave.sinks(found.pack, at)))
   }
 }

@@ -1,4 +1,4 @@
-// Finds the waves that the orcas could raise next.
+// Finds the waves that the orcas could raise next, and says which of them would sink the seal.
 import ./geometry { Direction, Square }
 import ./ice { Pack }
 import ./pod { Orders, Pod, end_of, pod_size, run_ended, run_speed, shortest_run, swim_range }
@@ -197,8 +197,7 @@ fn threat_of(orcas: Pod, pack: Pack, line: [Dash]) -> Threat? {
   Threat { wave: waves.combine(finishes)[0], orders }
 }
 
-// Every wave that the orcas could raise this turn, one at a time.
-pub fn find_threats(orcas: Pod, pack: Pack) -> List<Threat> {
+fn find_threats(orcas: Pod, pack: Pack) -> List<Threat> {
   proved require pod.are_apart(orcas)
   claim are_all_threats(orcas, pack, result)
 
@@ -232,6 +231,39 @@ pub fn find_threats(orcas: Pod, pack: Pack) -> List<Threat> {
   found
 }
 
+// Every wave that the orcas could raise on this ice in their next turn, one at a time.
+pub type Threats {
+  pub readonly orcas: Pod,
+  pub readonly pack: read Pack,
+  pub readonly all: List<Threat>,
+}
+  claim are_all_threats(@orcas, @pack, @all)
+
+pub fn Threats.new(orcas: Pod, pack: Pack) -> Threats {
+  proved require pod.are_apart(orcas)
+
+  Threats { orcas, pack, all: find_threats(orcas, pack) }
+}
+
+fn would_sink(wave: Wave, pack: Pack, seal: Square) -> Bool { wave.forecast(pack, seal) is none }
+
+// This is false for a square with no ice, where the chase has already ended.
+pub fn Threats.can_sink(self, seal: Square) -> Bool {
+  claim result == pod.one_wave_can_sink(@orcas, @pack, seal)
+
+  proof threats_tell_danger(self)
+  @pack.has_ice(seal) and @all.any(threat => would_sink(threat.wave, @pack, seal))
+}
+
+// How many of the waves would sink a seal on this square.
+pub fn Threats.count_sinking(self, seal: Square) -> Size {
+  proved require @pack.has_ice(seal)
+  claim (result > 0) == pod.one_wave_can_sink(@orcas, @pack, seal)
+
+  proof threats_tell_danger(self)
+  @all.count(threat => would_sink(threat.wave, @pack, seal))
+}
+
 // From how many sides a wave of all three orcas would sink a seal on this square, if they had room.
 pub fn exposure(pack: Pack, square: Square) -> Int {
   Direction.all.count(direction => {
@@ -243,6 +275,6 @@ pub fn exposure(pack: Pack, square: Square) -> Int {
       }
     })
 
-    waves.combine(finishes)[0].forecast(pack, square) is none
+    would_sink(waves.combine(finishes)[0], pack, square)
   })
 }

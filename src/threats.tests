@@ -24,3 +24,11 @@ test "one orca makes way for another that makes way, if there's water for both" 
 
   expect find_threats(orcas, pack_of(["#.####.######"] + solid)).is_empty()
 }
+
+test "the waves that would sink the seal are counted, and none sinks it where there's no ice" {
+  pack = pack_of(["", ".....#:##"])
+  threats = Threats(pod_at("a1", "b1", "c1"), pack)
+  expect threats.can_sink(square("b6")) and threats.count_sinking(square("b6")) == 4
+  expect not threats.can_sink(square("b9")) and threats.count_sinking(square("b9")) == 0
+  expect not threats.can_sink(square("b5"))
+}
