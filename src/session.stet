@@ -79,9 +79,8 @@ fn Session.prompt(self) -> List<Text> {
   }
 
   var lines = List<Text>()
-  if @game().to_move == :seal {
-    beware = story.warning_line(warning.traps(@game()), warning.is_drift_a_trap(@game()))
-    if beware is some(line) { lines.push(line) }
+  if @game().to_move == :seal and story.warning_line(warning.deadly_moves(@game())) is some(line) {
+    lines.push(line)
   }
 
   lines + ["Round {@game().round}. {question(@game())}"]

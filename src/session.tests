@@ -327,8 +327,7 @@ fn moves_named(line: Str) -> List<seal.Move> {
 
 test "the printed warning names just the deadly moves, of any kind, or is left out" (seed: u64) {
   position = skirmish.draw(seed)
-  moves = Chase.of(position).reach().map(to => seal.Move.go(to)) + [seal.Move.drift]
-  deadly = moves.filter(move => skirmish.is_deadly(position, move))
+  deadly = skirmish.deadly_moves(position)
   var session = session_at(position, :seal)
   warnings = session.advance().filter(line => line.starts_with("Beware!"))
   expect warnings.size == min(deadly.size, 1) and warnings.all(line => moves_named(line) == deadly)

@@ -50,12 +50,17 @@ pub fn one_wave_sinks(chase: Chase) -> Bool {
 }
 
 // Whether the seal could make the move, and then be sunk by one wave.
-pub fn is_deadly(game: Game, move: Move) -> Bool {
+fn is_deadly(game: Game, move: Move) -> Bool {
   Chase.of(game).after(move) is some(after) and one_wave_sinks(after)
 }
 
 pub fn deadly_squares(game: Game) -> List<Square> {
   Chase.of(game).reach().filter(to => is_deadly(game, :go(to)))
+}
+
+pub fn deadly_moves(game: Game) -> List<Move> {
+  moves = Chase.of(game).reach().map(to => Move.go(to)) + [Move.drift]
+  moves.filter(move => is_deadly(game, move))
 }
 
 // The seal is to move. The orcas huddle within a run and a wave of it, with ragged ice round both.

@@ -77,13 +77,11 @@ pub fn seal_turn(move: seal.Move, from: Square) -> Text {
 pub const thawed = "The thaw melts the ice under it."
 
 // Returns none if there's nothing to warn of.
-pub fn warning_line(traps: [Square], is_drift_a_trap: Bool) -> Text? {
+pub fn warning_line(deadly: [seal.Move]) -> Text? {
+  places = deadly.filter_map(move => if move is :go(to) { to.name() } else { none })
   var dangers = List<Text>()
-  if not traps.is_empty() {
-    dangers.push("at {listed(traps.map(square => square.name()))}")
-  }
-
-  if is_drift_a_trap { dangers.push("after a drift") }
+  if not places.is_empty() { dangers.push("at {listed(places)}") }
+  if deadly.has(:drift) { dangers.push("after a drift") }
   if dangers.is_empty() { return none }
   "Beware! The next wave could sink the seal {dangers.join(", or ")}."
 }
