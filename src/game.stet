@@ -65,24 +65,20 @@ pub fn Game.thawed_pack(self) -> Pack {
 // Returns what each wave did, in order.
 pub fn Game.move_orcas(edit self, orders: Orders) -> List<Impact> {
   require @ending() is none and @to_move == :orcas
+
+  // The turn: it's played just when the orders are legal, and a refusal changes nothing.
   claim succeeds == pod.are_legal(old @pod, orders, old @pack)
   claim if fails { identical(self, old self) }
   claim if succeeds { @to_move == :seal and @round == old @round }
+
+  // The orcas: each pays for its run in breath, and gets air only in open water.
   claim if succeeds { pod.is_within_breath(old @pod, orders) }
   claim if succeeds { pod.all_pay_their_way(old @pod, orders, @pod) }
   claim if succeeds {
     pod.breathe_only_in_water(old @pod, orders, old @pack, @full_breath, @pod)
   }
 
-  claim @pack.squares.size <= (old @pack).squares.size
-  claim ice.loses_only_weak_ice(old @pack, @pack)
-  claim if succeeds and result.all(impact => impact.cracked_lines == 0) {
-    @pack.squares.size == (old @pack).squares.size
-  }
-
-  claim if succeeds and result.is_empty() { identical(@pack, old @pack) and @seal == old @seal }
-
-  // The waves that strike are those that these orders raise. The end of the chase stops the rest.
+  // The waves: those that these orders raise all strike, until the chase ends.
   claim if succeeds { waves.Wave.strike.calls.size == result.size }
   claim if succeeds {
     result.map(impact => impact.wave).is_prefix_of(waves.combine(pod.runs_ended(old @pod, orders)))
@@ -98,17 +94,25 @@ pub fn Game.move_orcas(edit self, orders: Orders) -> List<Impact> {
     }
   }
 
-  // A wave that strikes alone ends the game with a splash just when the rules say that it does.
+  // The ice: none is made, and only cracks take any away.
+  claim @pack.squares.size <= (old @pack).squares.size
+  claim ice.loses_only_weak_ice(old @pack, @pack)
+  claim if succeeds and result.all(impact => impact.cracked_lines == 0) {
+    @pack.squares.size == (old @pack).squares.size
+  }
+
+  // The outcome: the seal and the ice end as the last wave left them, or with none, as they were.
+  claim if succeeds and result.is_empty() { identical(@pack, old @pack) and @seal == old @seal }
+  claim if succeeds and result.last() is some(impact) {
+    @seal == impact.seal
+      and any waves.Wave.strike(_, pack) returned last { last == impact and identical(pack, @pack) }
+  }
+
+  // The splash: a wave that strikes alone sinks the seal just when the rules say that it does.
   claim every wave: waves.Wave {
     if pod.raises_only(old @pod, orders, old @pack, wave) {
       (@ending() == :splash) == wave.sinks(old @pack, old @seal)
     }
-  }
-
-  // However many waves there are, the seal and the ice end as the last one left them.
-  claim if succeeds and result.last() is some(impact) {
-    @seal == impact.seal
-      and any waves.Wave.strike(_, pack) returned last { last == impact and identical(pack, @pack) }
   }
 
   finishes = pod.obey(edit @pod, orders, @pack, @full_breath)

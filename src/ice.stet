@@ -135,8 +135,6 @@ fn Pack.weak_neighbors(self, square: Square) -> List<Square> {
 
 pub fn Pack.weak_line(self, start: Square) -> Set<Square> {
   require @at(start) == :weak
-  claim result.has(start)
-  claim every square in result { @at(square) == :weak }
   claim @is_weak_line(result.keys(), start)
 
   line = spread(start, square => @weak_neighbors(square))

@@ -187,29 +187,14 @@ fn Orca.obey(edit self, order: Order, pack: Pack, full_breath: FullBreath) {
 
 // Carries out one turn's orders, and returns the runs that finish in it.
 pub fn obey(edit pod: Pod, orders: Orders, pack: Pack, full_breath: FullBreath) -> List<Finish> {
-  claim fails == (refusal(old pod, orders, pack) is not none)
-  claim if fails { pod == old pod }
-  claim if succeeds {
-    every i in 0..pod_size {
-      if orders[i] is :run(_, length) { pod[i].breath == (old pod)[i].breath - length }
-    }
-  }
-
   claim fails == not are_legal(old pod, orders, pack)
+  claim if fails { pod == old pod }
   claim if succeeds { all_pay_their_way(old pod, orders, pod) and are_apart(pod) }
   claim if succeeds {
     breathe_only_in_water(old pod, orders, pack, full_breath, pod)
   }
 
   // Only an orca that ends a run in this turn makes a wave, from where and how it ended.
-  claim if succeeds {
-    every finish in result {
-      any i in 0..pod_size {
-        finish.at == pod[i].at and ends_run((old pod)[i], orders[i], finish.direction)
-      }
-    }
-  }
-
   claim if succeeds {
     result == runs_ended(old pod, orders) and waves.end_apart(result)
   }

@@ -153,14 +153,6 @@ pub proof fn long_run_is_paid_for(start: Orca, order: Order, halfway: Orca, end:
   claim every later: Orca { not pays_its_way(end, :carry_on, later) }
 }
 
-spec fn ends_run(orca: Orca, order: Order, heading: Direction) -> Bool {
-  match order {
-    :run(direction, length) => direction == heading and 2 <= length <= 3
-    :carry_on => orca.charge?.direction == heading
-    :breathe | :swim(_) => false
-  }
-}
-
 pub spec fn are_apart(pod: Pod) -> Bool {
   pod[0].at != pod[1].at and pod[0].at != pod[2].at and pod[1].at != pod[2].at
 }
