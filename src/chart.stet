@@ -43,10 +43,10 @@ fn tile(game: Game, square: Square) -> Text {
   }
 
   for orca in game.pod {
-    charge = orca.charge else continue
-    for ahead in 1..=charge.squares_left {
-      if ground == :water and orca.at.step(charge.direction, ahead) == square {
-        return " {arrow(charge.direction)} "
+    long_run = orca.long_run else continue
+    for ahead in 1..=long_run.squares_left {
+      if ground == :water and orca.at.step(long_run.direction, ahead) == square {
+        return " {arrow(long_run.direction)} "
       }
     }
   }
@@ -80,9 +80,9 @@ fn orca_line(game: Game, name: Char, orca: Orca) -> Text {
   breath = "●".repeat(orca.breath) + "○".repeat(game.full_breath - orca.breath)
   var line = "{name} {orca.at.name().pad_end(3)} {breath} breath {orca.breath}"
   if game.pack.has_ice(orca.at) { line.add(", under the ice") }
-  if orca.charge is some(charge) {
-    finish = orca.at.step(charge.direction, charge.squares_left)
-    line.add(", on a long run {charge.direction.name} to {finish.name()}")
+  if orca.long_run is some(long_run) {
+    finish = orca.at.step(long_run.direction, long_run.squares_left)
+    line.add(", on a long run {long_run.direction.name} to {finish.name()}")
 
     // A run that was accepted stays at sea, so only ice can get in its way.
     if orca.obstacle(:carry_on, game.pack) is not none { line.add(", blocked by ice") }
@@ -96,13 +96,13 @@ fn seal_line(game: Game) -> Text {
   "@ {game.seal.name().pad_end(3)} {(sea_columns - game.seal.column).with_noun("square", "squares")} from the shore"
 }
 
-fn thaw_line(game: Game) -> Text? {
+fn thaw_notice(game: Game) -> Text? {
   if game.ending() is not none or game.round < thaw_round - thaw_warning { return none }
   if game.round < thaw_round {
     return "The thaw starts from the west in round {thaw_round}."
   }
 
-  "The thaw melts all ice up to column {game.thaw_line()} after the seal's next move."
+  "The thaw melts all ice up to column {game.thawed_columns()} after the seal's next move."
 }
 
 // The map is placed around the seal, unless it's to follow one of the orcas.
@@ -110,6 +110,6 @@ pub fn draw(game: Game, followed: Int? = none) -> List<Text> {
   var lines = map_lines(game, followed.map(index => game.pod[index].at) else game.seal)
   lines.push(seal_line(game))
   for index, orca in game.pod { lines.push(orca_line(game, names[index], orca)) }
-  if thaw_line(game) is some(line) { lines.push(line) }
+  if thaw_notice(game) is some(line) { lines.push(line) }
   lines
 }

@@ -72,9 +72,9 @@ test "a long run is shown as blocked just when ice keeps the orca from finishing
   in_open_sea = Chase { ..model, sea: Sea { ..model.sea, ice: Map() } }
   for index, orca in game.pod {
     // A drawn run may lead out of the sea, which no run that was accepted does.
-    if orca.charge is not none and in_open_sea.deed(orca, :carry_on) is none { continue }
+    if orca.long_run is not none and in_open_sea.deed(orca, :carry_on) is none { continue }
 
-    is_blocked = orca.charge is not none and model.deed(orca, :carry_on) is none
+    is_blocked = orca.long_run is not none and model.deed(orca, :carry_on) is none
     expect draw(game)[15 + index].ends_with(", blocked by ice") == is_blocked
   }
 }

@@ -49,7 +49,7 @@ pub fn Game.ending(self) -> Ending? {
 }
 
 // How many columns will have melted when the seal has made its move in this round.
-pub fn Game.thaw_line(self) -> Int { max(@round - thaw_round + 1, 0) * thaw_speed }
+pub fn Game.thawed_columns(self) -> Int { max(@round - thaw_round + 1, 0) * thaw_speed }
 
 // The ice that this round's thaw will leave, unless the seal drifts.
 pub fn Game.thawed_pack(self) -> Pack {
@@ -58,7 +58,7 @@ pub fn Game.thawed_pack(self) -> Pack {
   }
 
   var left = copy @pack
-  left.melt_west_of(@thaw_line())
+  left.melt_west_of(@thawed_columns())
   left
 }
 
@@ -174,7 +174,7 @@ pub fn Game.move_seal(edit self, move: seal.Move) {
     }
   }
 
-  @pack.melt_west_of(@thaw_line())
+  @pack.melt_west_of(@thawed_columns())
   @to_move = :orcas
   if @ending() is none { @round += 1 }
 }

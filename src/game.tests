@@ -91,7 +91,7 @@ test "from round 31, the thaw takes two columns a round, and a seal that lingers
 
 // Mostly runs that end level with `goal`, so that waves often combine. Some of them are illegal.
 fn draw_order(edit rng: Rng, orca: pod.Orca, heading: Direction, goal: Square) -> Order {
-  if orca.charge is not none and rng.chance(0.7) { return :carry_on }
+  if orca.long_run is not none and rng.chance(0.7) { return :carry_on }
   match rng.below(12) {
     0..=1 => :breathe
     2 => :swim(pick(edit rng, orca.at.squares_within(6)))

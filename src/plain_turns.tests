@@ -3,7 +3,7 @@
 import ./game { Ending, Game }
 import ./geometry { Direction, Square }
 import ./plain_waves { Damage, Sea, Swell, ahead, around, beside, in_order, is_land, is_shore }
-import ./pod { Charge, Orca, Order, Orders, Pod }
+import ./pod { LongRun, Orca, Order, Orders, Pod }
 import ./seal { Move }
 
 pub data Chase { sea: Sea, pod: Pod, full_breath: Int, round: Int }
@@ -36,7 +36,7 @@ fn end_of_run(at: Square, breath: Int, direction: Direction, height: Int) -> Dee
 
 // Returns none if the orca can't do that.
 pub fn Chase.deed(self, orca: Orca, order: Order) -> Deed? {
-  Orca { at, breath, charge } = orca
+  Orca { at, breath, long_run } = orca
   match order {
     :breathe => Deed {
       orca: Orca { at, breath: if @is_water(at) { @full_breath } else { breath } },
@@ -51,11 +51,11 @@ pub fn Chase.deed(self, orca: Orca, order: Order) -> Deed? {
         return end_of_run(ahead(at, direction, length), breath - length, direction, 1)
       }
 
-      rest = Charge { direction, squares_left: length - 3 }
-      Deed { orca: Orca { at: ahead(at, direction, 3), breath: breath - length, charge: rest } }
+      rest = LongRun { direction, squares_left: length - 3 }
+      Deed { orca: Orca { at: ahead(at, direction, 3), breath: breath - length, long_run: rest } }
     }
     :carry_on => {
-      Charge { direction, squares_left } = try charge
+      LongRun { direction, squares_left } = try long_run
       if not @has_room(at, direction, squares_left) { return none }
       end_of_run(ahead(at, direction, squares_left), breath, direction, 2)
     }

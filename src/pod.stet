@@ -18,10 +18,10 @@ pub type Breath = Int where 0 <= it <= max_breath
 pub type FullBreath = Int where shortest_run <= it <= max_breath
 
 // What's left of a long run after its first turn.
-pub data Charge { direction: Direction, squares_left: Int }
+pub data LongRun { direction: Direction, squares_left: Int }
   where 1 <= squares_left <= max_breath - run_speed
 
-pub data Orca { at: Square, breath: Breath = max_breath, charge: Charge? = none }
+pub data Orca { at: Square, breath: Breath = max_breath, long_run: LongRun? = none }
   where at.is_at_sea()
 
 pub type Pod = [Orca; pod_size]
@@ -71,8 +71,8 @@ pub fn Orca.obstacle(self, order: Order, pack: Pack) -> Obstacle? {
       :no_room(try first_blocked(pack, @at, direction, length))
     }
     :carry_on => {
-      charge = @charge else return :not_running
-      :no_room(try first_blocked(pack, @at, charge.direction, charge.squares_left))
+      long_run = @long_run else return :not_running
+      :no_room(try first_blocked(pack, @at, long_run.direction, long_run.squares_left))
     }
   }
 }
@@ -84,8 +84,8 @@ fn Orca.destination(self, order: Order) -> Square {
     :swim(to) => to
     :run(direction, length) => @at.step(direction, min(length, run_speed))
     :carry_on => {
-      charge = @charge else panic("the order to carry on was checked")
-      @at.step(charge.direction, charge.squares_left)
+      long_run = @long_run else panic("the order to carry on was checked")
+      @at.step(long_run.direction, long_run.squares_left)
     }
   }
 }
@@ -165,20 +165,20 @@ pub fn Orca.finish(self, order: Order) -> Finish? {
     :run(direction, length) if length <= run_speed => {
       Finish { at: @destination(order), direction, lift: 1 }
     }
-    :carry_on => Finish { at: @destination(order), direction: try @charge?.direction, lift: 2 }
+    :carry_on => Finish { at: @destination(order), direction: try @long_run?.direction, lift: 2 }
     :breathe | :swim(_) | :run(_, _) => none
   }
 }
 
 fn Orca.obey(edit self, order: Order, pack: Pack, full_breath: FullBreath) {
   @at = @destination(order)
-  @charge = none
+  @long_run = none
   match order {
     :breathe => if pack.is_open_water(@at) { @breath = full_breath }
     :run(direction, length) => {
       @breath -= length
       if length > run_speed {
-        @charge = Charge { direction, squares_left: length - run_speed }
+        @long_run = LongRun { direction, squares_left: length - run_speed }
       }
     }
     :swim(_) | :carry_on => {}

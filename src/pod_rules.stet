@@ -20,7 +20,7 @@ pub spec fn end_of(orca: Orca, order: Order, pack: Pack) -> Square? {
       square_ahead(orca.at, direction, min(length, 3))
     }
     :carry_on => {
-      Charge { direction, squares_left } = try orca.charge
+      LongRun { direction, squares_left } = try orca.long_run
       if not has_room(pack, orca.at, direction, squares_left) { return none }
       square_ahead(orca.at, direction, squares_left)
     }
@@ -47,7 +47,7 @@ pub spec fn run_ended(orca: Orca, order: Order) -> Finish? {
       Finish { at: try square_ahead(orca.at, direction, length), direction, lift: 1 }
     }
     :carry_on => {
-      Charge { direction, squares_left } = try orca.charge
+      LongRun { direction, squares_left } = try orca.long_run
       Finish { at: try square_ahead(orca.at, direction, squares_left), direction, lift: 2 }
     }
     :breathe | :swim(_) | :run(_, _) => none
@@ -101,25 +101,25 @@ spec fn listed(run: Finish?) -> [Finish] {
   if run is some(finish) { [finish] } else { [] }
 }
 
-// Breath that's spent on a run is either run at once or kept as a charge. A charge comes from
-// nothing else, and lasts for one turn.
+// Breath that's spent on a run is either run at once or kept for the rest of a long run. That rest
+// comes from nothing else, and lasts for one turn.
 spec fn pays_its_way(before: Orca, order: Order, after: Orca) -> Bool {
   paid = before.breath - after.breath
   match order {
-    :breathe => after.at == before.at and after.charge is none
-    :swim(_) => steps_between(before.at, after.at) <= 5 and paid == 0 and after.charge is none
+    :breathe => after.at == before.at and after.long_run is none
+    :swim(_) => steps_between(before.at, after.at) <= 5 and paid == 0 and after.long_run is none
     :run(direction, length) => {
-      kept = after.charge?.squares_left else 0
+      kept = after.long_run?.squares_left else 0
       paid == length
         and kept == max(paid - 3, 0)
         and lies_ahead(after.at, before.at, direction, paid - kept)
-        and (kept == 0 or after.charge?.direction == direction)
+        and (kept == 0 or after.long_run?.direction == direction)
     }
     :carry_on => {
-      before.charge is some(charge)
-        and lies_ahead(after.at, before.at, charge.direction, charge.squares_left)
+      before.long_run is some(long_run)
+        and lies_ahead(after.at, before.at, long_run.direction, long_run.squares_left)
         and paid == 0
-        and after.charge is none
+        and after.long_run is none
     }
   }
 }

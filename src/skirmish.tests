@@ -81,7 +81,7 @@ pub fn draw(seed: u64) -> Game {
   for edit orca in orcas {
     orca.breath = rng.between(2, full_breath)
     if rng.chance(0.4) {
-      orca.charge = pod.Charge { direction: heading, squares_left: rng.between(1, 3) }
+      orca.long_run = pod.LongRun { direction: heading, squares_left: rng.between(1, 3) }
     }
   }
 

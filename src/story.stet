@@ -56,7 +56,7 @@ pub fn orca_turn(orders: Orders, pack: Pack, orcas: Pod, impacts: [Impact]) -> L
       :breathe => if pack.has_ice(orcas[index].at) { "can't get air" } else { "breathes" }
       :swim(to) => "swims to {to.name()}"
       :run(direction, length) => {
-        verb = if orcas[index].charge is none { "runs" } else { "starts a long run" }
+        verb = if orcas[index].long_run is none { "runs" } else { "starts a long run" }
         "{verb} {length} {direction.name}"
       }
       :carry_on => "finishes its long run"

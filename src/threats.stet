@@ -28,7 +28,7 @@ fn dashes(orcas: Pod, pack: Pack, direction: Direction) -> List<Dash> {
     }
 
     var orders = List<pod.Order>()
-    if orca.charge?.direction == direction { orders.push(:carry_on) }
+    if orca.long_run?.direction == direction { orders.push(:carry_on) }
     for length in shortest_run..=run_speed { orders.push(:run(direction, length)) }
 
     prove every dash: Dash {

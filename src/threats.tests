@@ -16,7 +16,7 @@ test "the threats are just the single waves that the search finds, harmless or n
 // X can only finish its long run, where Y lies. Y can only swim to where Z lies.
 test "one orca makes way for another that makes way, if there's water for both" {
   var orcas = pod_at("a1", "a2", "a7")
-  orcas[0].charge = pod.Charge { direction: :east, squares_left: 1 }
+  orcas[0].long_run = pod.LongRun { direction: :east, squares_left: 1 }
   solid = ["#############"; 7]
   roomy = find_threats(orcas, pack_of(["#.####.####.#"] + solid))
   expect roomy.map(threat => threat.orders)
