@@ -20,13 +20,28 @@ const seatings: [[Int; pod_size]; 6] = [
 
 // What the orcas value, where 10 is one more turn between the seal and the shore.
 const turn_value = 10
-const splash_value = 10_000
+
+// The outcomes that outweigh all the other points. A splash itself is above any: see `Value`.
+const cornered_value = 5_000  // The seal has no safe square to go to.
+const shore_in_reach_value = -10_000
+const washed_ashore_value = -20_000
+
+// The seal's next move.
 const closed_square_value = 3  // For each square that the seal can't safely go to.
-const exposure_value = 3
-const crack_value = 12
+const exposure_value = 3       // For each side on which the square that it goes to is exposed.
+const threat_value = 3         // For each 1 of the height with which a wave could hit it there.
+
+// This turn's waves.
+const crack_value = 12     // For each weak line that cracks, or ridge that's flattened.
+const wave_value = 4       // For each 1 of the height with which a wave hits the seal.
+const patience_rounds = 2  // `wave_value` rises by 1 whenever this many rounds go by.
+
+// The pod.
 const breath_value = 1
-const wave_value = 4  // For each 1 of the height with which a wave hits the seal.
-const close_enough = 5
+const close_enough = 5      // In steps from where an orca is wanted.
+const straggling_cost = 2   // For each step beyond that.
+const spread_per_point = 4  // This many steps from an orca to the other two, in all, cost 1.
+
 const whim = 4  // A little noise keeps the two sides from repeating a standoff.
 
 // An orca that's already in its place takes the chance to breathe.
@@ -65,11 +80,16 @@ fn breath_gained(game: Game, orders: Orders) -> Int {
 
 // Lines of two or three orcas that face the seal or its way ahead, and have room for a run.
 fn line_ups(game: Game) -> List<Orders> {
+  // `lane` is the first orca's, counted from the seal's. These are the lanes from which a line of
+  // three has an orca in some lane that the seal can reach in one move.
+  lowest_lane = -seal.stride - (pod_size - 1)
+  highest_lane = seal.stride
+
   var found = List<Orders>()
   for direction in Direction.all {
     across = direction.across()
     for back in shortest_run + 1..=run_speed + waves.reach + seal.stride {
-      for lane in -4..=2 {
+      for lane in lowest_lane..=highest_lane {
         first = game.seal.step(direction, -back).step(across, lane)
         var places = List<Square>()
         for offset in 0..pod_size {
@@ -163,15 +183,17 @@ fn candidates(game: Game) -> Set<Orders> {
 // How good things are for the orcas if the seal, which is to move, makes its best reply.
 fn pressure(game: Game, routes: Routes) -> Int {
   threats = Threats(game.pod, game.pack)
-  var best_reply = splash_value / 2, open_squares = 0
+  var best_reply = cornered_value, open_squares = 0
   for to in seal.destinations(game.pack, game.seal) {
-    if to.is_ashore() { return -splash_value }
+    if to.is_ashore() { return shore_in_reach_value }
     if threats.can_sink(to) { continue }
     open_squares += 1
 
     // A wave that wouldn't sink the seal may still do harm.
     height = threats.all.map(threat => threat.wave.height_at(game.pack, to)).max() else 0
-    value = routes.turns_from(to) * turn_value + (exposure(game.pack, to) + height) * exposure_value
+    value = routes.turns_from(to) * turn_value
+      + exposure(game.pack, to) * exposure_value
+      + height * threat_value
     best_reply = min(best_reply, value)
   }
 
@@ -180,10 +202,11 @@ fn pressure(game: Game, routes: Routes) -> Int {
 
 // Orcas should have breath, and be near each other and the way ahead of the seal.
 fn readiness(game: Game) -> Int {
-  goal = game.seal.step(:east, 2)
+  goal = game.seal.step(:east, seal.stride)
   game.pod.sum(orca => {
     spread = game.pod.sum(other => orca.at.distance(other.at))
-    orca.breath * breath_value - max(orca.at.distance(goal) - close_enough, 0) * 2 - spread / 4
+    straggling = max(orca.at.distance(goal) - close_enough, 0)
+    orca.breath * breath_value - straggling * straggling_cost - spread / spread_per_point
   })
 }
 
@@ -215,7 +238,7 @@ fn value(game: Game, orders: Orders, routes: Routes) -> Value? {
   impacts = after.move_orcas(orders) catch pod.Refusal(_) { return none }
   match after.ending() {
     some(:splash) => Value { is_splash: true, points: 0 }
-    some(:shore) => Value { points: -2 * splash_value }
+    some(:shore) => Value { points: washed_ashore_value }
     none => {
       // Routes are slow to work out, and many waves leave the ice as it was.
       threat = if impacts.is_empty() or after.pack == game.pack {
@@ -229,7 +252,7 @@ fn value(game: Game, orders: Orders, routes: Routes) -> Value? {
       points = threat
         + readiness(after)
         + impacts.sum(impact => impact.cracked_lines + impact.flattened_ridges) * crack_value
-        + height * (wave_value + game.round / 2)
+        + height * (wave_value + game.round / patience_rounds)
 
       Value { points }
     }
