@@ -1,24 +1,19 @@
 import ./layout
 import ./plain_turns { Chase }
-import ./sketch { pack_of, pod_at, square }
+import ./sketch { pack_of, pod_at, seal_to_move, square }
 import ./skirmish
 
-fn seal_turn(rows: [Str], orcas: pod.Pod, seal_at: Str) -> Game {
-  var game = Game.new(pack_of(rows), orcas, square(seal_at))
-  _ = game.move_orcas([:breathe, :breathe, :breathe])
-  game
-}
-
 test "the seal shelters behind a ridge from orcas that have lined up" {
-  game = seal_turn(["....##", "....^#", "....##"], pod_at("a1", "b1", "c1"), "a6")
+  game =
+    seal_to_move(pack_of(["....##", "....^#", "....##"]), pod_at("a1", "b1", "c1"), square("a6"))
   :go(to) = plan(game) else panic("the seal drifted")
   expect to == square("b5") or to == square("b6")
 }
 
 test "the seal leaps to the next floe, and drifts if there's none" {
   far_off = pod_at("m1", "m2", "m3")
-  expect plan(seal_turn(["#.####"], far_off, "a1")) == :go(square("a3"))
-  expect plan(seal_turn(["#"], far_off, "a1")) == :drift
+  expect plan(seal_to_move(pack_of(["#.####"]), far_off, square("a1"))) == :go(square("a3"))
+  expect plan(seal_to_move(pack_of(["#"]), far_off, square("a1"))) == :drift
 }
 
 test "a seal that's left alone reaches the shore" {
@@ -45,6 +40,6 @@ test "if any move is safe from one wave and the thaw, the seal makes such a move
 
 test "a drift counts as a safe move, if it takes the seal out of the wave's reach" {
   orcas = pod_at("a1", "b1", "m1")
-  expect has_safe_move(seal_turn([".......#"], orcas, "a8"))
-  expect not has_safe_move(seal_turn(["......#"], orcas, "a7"))
+  expect has_safe_move(seal_to_move(pack_of([".......#"]), orcas, square("a8")))
+  expect not has_safe_move(seal_to_move(pack_of(["......#"]), orcas, square("a7")))
 }

@@ -1,31 +1,18 @@
-import random { Rng }
-import ./geometry { Direction }
+import random
 import ./plain_turns { Chase }
 import ./plain_waves { Damage, Swell }
-import ./pod { Order }
-import ./sketch { pack_of, pick, pod_at, square }
+import ./sketch { pack_of, pick, pod_at, seal_to_move, square }
 import ./skirmish
 
-pub fn seal_to_move(
-  take pack: Pack,
-  orcas: Pod,
-  seal_at: Square,
-  round: Int = 1,
-  full_breath: FullBreath = 6,
-) -> Game {
+// Only this file may set whose turn it is. Tests get such a position from `sketch.seal_to_move`.
+pub fn skip_to_seal(take start: Game, round: Int) -> Game {
   require 1 <= round <= 50
 
-  Game { pack, pod: orcas, full_breath, seal: seal_at, to_move: :seal, round }
-}
-
-// A game in which the seal is to move.
-fn seal_turn(rows: [Str], seal_at: Str, orca_at: Str = "m1", first_column: Int = 1) -> Game {
-  pack = pack_of(rows, first_column)
-  Game { pack, pod: pod_at(orca_at, "m2", "m3"), seal: square(seal_at), to_move: :seal }
+  Game { ..start, to_move: :seal, round }
 }
 
 test "the seal can stay, crawl, climb a ridge or leap a square of water, even over an orca" {
-  var game = seal_turn(["#.##^#", ".#.#.."], "a3", orca_at: "a2")
+  var game = seal_to_move(pack_of(["#.##^#", ".#.#.."]), pod_at("a2", "m2", "m3"), square("a3"))
   to = square(each("a3", "a4", "a5", "b4", "a1", "b2"))
   game.move_seal(:go(to))
   expect game.seal == to and game.to_move == :orcas and game.round == 2
@@ -35,14 +22,14 @@ test "the seal can't go far, into the water or over a ridge" {
   cases: List<(Str, seal.Refusal)> = [("a6", :too_far), ("b3", :no_footing), ("a5", :ridge_in_way)]
 
   (to, reason) = each(cases)
-  var game = seal_turn(["#.#^##"], "a3")
+  var game = seal_to_move(pack_of(["#.#^##"]), pod_at("m1", "m2", "m3"), square("a3"))
   before = copy game
   expect game.move_seal(:go(square(to))) fails reason
   expect game == before
 }
 
 test "a drifting floe carries the seal, until it meets the shore" {
-  var game = seal_turn(["#:"], "a38", first_column: 38)
+  var game = seal_to_move(pack_of(["#:"], 38), pod_at("m1", "m2", "m3"), square("a38"))
   game.move_seal(:drift)
   expect game.seal == square("a39") and game.pack.at(square("a40")) == :weak
 
@@ -89,29 +76,6 @@ test "from round 31, the thaw takes two columns a round, and a seal that lingers
   expect game.ending() == :splash and game.round == 32
 }
 
-// Mostly runs that end level with `goal`, so that waves often combine. Some of them are illegal.
-fn draw_order(edit rng: Rng, orca: pod.Orca, heading: Direction, goal: Square) -> Order {
-  if orca.long_run is not none and rng.chance(0.7) { return :carry_on }
-  match rng.below(12) {
-    0..=1 => :breathe
-    2 => :swim(pick(edit rng, orca.at.squares_within(6)))
-    3 => :carry_on
-    4..=6 => :run(pick(edit rng, Direction.all), rng.between(1, 7))
-    else => :run(heading, goal.along(heading) - orca.at.along(heading))
-  }
-}
-
-pub fn draw_orders(edit rng: Rng, game: Game) -> Orders {
-  leader = pick(edit rng, game.pod).at
-  heading = Direction.all.max_by(way => game.seal.along(way) - leader.along(way))
-    else panic("there are four directions")
-
-  goal = leader.step(heading, rng.between(2, 3))
-  var orders = pod.all_breathe
-  for index, orca in game.pod { orders[index] = draw_order(edit rng, orca, heading, goal) }
-  orders
-}
-
 fn in_plain_terms(impact: Impact) -> (Swell, Damage) {
   Impact { wave, washed, cracked_lines, flattened_ridges, pushed_floes, .. } = impact
   orcas = wave.finishes.map(finish => finish.at)
@@ -125,7 +89,7 @@ test "each turn of a fight is played or refused as in the plain model" (seed: u6
   for _ in 0..300 {
     if game.ending() is not none { break }
     if game.to_move == :orcas {
-      orders = draw_orders(edit rng, game)
+      orders = skirmish.draw_orders(edit rng, game)
       if model.move_orcas(orders) is some(struck) {
         expect game.move_orcas(orders).map(in_plain_terms) == struck
       } else {

@@ -1,6 +1,7 @@
 import random
 import ./game { Turn }
 import ./sketch { pick }
+import ./skirmish
 
 test "a record may be written as people would edit it" {
   text = each(
@@ -116,7 +117,7 @@ test "the record of a drawn chase loads as the same turns, games and side" (
   while played.game().ending() is none {
     now = played.game()
     turn: Turn = match now.to_move {
-      :orcas => :orcas(game.draw_orders(edit rng, now))
+      :orcas => :orcas(skirmish.draw_orders(edit rng, now))
       :seal if rng.chance(0.2) => :seal(:drift)
       :seal => :seal(:go(pick(edit rng, now.seal.squares_within(2))))
     }

@@ -1,5 +1,5 @@
 import random
-import ./sketch { pack_of, pod_at, square }
+import ./sketch { pack_of, pod_at, seal_to_move, square }
 import ./geometry { Direction, Square }
 import ./layout
 import ./plain_turns { Chase }
@@ -38,7 +38,7 @@ test "a run that takes all the breath finishes unasked, and all of its wave's wo
 }
 
 test "an orca under the ice can't get air, even if it has all its breath" {
-  position = game.seal_to_move(pack_of(["#"]), pod_at("a2", "m2", "m3"), square("a1"))
+  position = seal_to_move(pack_of(["#"]), pod_at("a2", "m2", "m3"), square("a1"))
   var session = session_at(position, :both)
   _ = session.answer("drift")
   expect session.answer("wait")[0] == "X can't get air, Y breathes and Z breathes."
@@ -75,7 +75,7 @@ test "the orcas' turn is told as it went in the plain model" (seed: u64) {
 
   before = Chase.of(start)
   for _ in 0..50 {
-    orders = game.draw_orders(edit rng, start)
+    orders = skirmish.draw_orders(edit rng, start)
     var model = copy before, played = record.starting_at(start)
     struck = model.move_orcas(orders) else continue
     lines = play(edit played, :orcas(orders))
@@ -131,7 +131,7 @@ test "on level ice, steps are taken just when there are one or two, however they
   rest: List<Direction>,
 ) {
   steps = [first] + rest
-  start = game.seal_to_move(pack_of(["#####"; 5]), pod_at("m1", "m2", "m3"), square("c3"))
+  start = seal_to_move(pack_of(["#####"; 5]), pod_at("m1", "m2", "m3"), square("c3"))
   var session = session_at(start, :both), to = start.seal
   for direction in steps { to = plain_waves.ahead(to, direction) }
 
@@ -169,7 +169,7 @@ test "try shows the outcome, and it and the other questions leave the game alone
 }
 
 test "try tells and draws a move as playing it would" {
-  start = game.seal_to_move(pack_of(["#.#"], 38), pod_at("m1", "m2", "m3"), square("a40"))
+  start = seal_to_move(pack_of(["#.#"], 38), pod_at("m1", "m2", "m3"), square("a40"))
   (move, told, verdict) = each(
     ("e", "The seal lunges for the beach.", "That would put the seal ashore."),
     ("ww", "The seal shifts to a38.", "The chase would go on."),
@@ -271,15 +271,14 @@ test "the warning names a drift after which one wave could sink the seal" {
 test "a drift that's jammed isn't named" {
   (sketched, places) = each(("#...", "a37, or after a drift"), ("#.##", "a37"))
   pack = pack_of([sketched], first_column: 37)
-  var session =
-    session_at(game.seal_to_move(pack, pod_at("a33", "b33", "m1"), square("a37")), :both)
+  var session = session_at(seal_to_move(pack, pod_at("a33", "b33", "m1"), square("a37")), :both)
   expect session.answer("map").has("Beware! The next wave could sink the seal at {places}.")
 }
 
 test "a drift onto a square that melts first isn't named" {
   (round, expected) =
     each((31, "Beware! The next wave could sink the seal after a drift."), (32, ""))
-  position = game.seal_to_move(pack_of([".#"]), pod_at("a8", "b8", "m1"), square("a2"), round)
+  position = seal_to_move(pack_of([".#"]), pod_at("a8", "b8", "m1"), square("a2"), round)
   var session = session_at(position, :both)
   expect session.answer("map").filter(line => line.starts_with("Beware!")).join("\n") == expected
 }
@@ -310,7 +309,7 @@ test "the seal's hint keeps off a square that a broken-off run could sink" {
 
 test "the warning goes by the ice that the thaw will leave, and names no square that melts" {
   pack = pack_of(["", each("####", ".###")])
-  position = game.seal_to_move(pack, pod_at("a8", "b8", "m20"), square("b3"), round: 31)
+  position = seal_to_move(pack, pod_at("a8", "b8", "m20"), square("b3"), round: 31)
   var session = session_at(position, :both)
   expect session.answer("map").has("Beware! The next wave could sink the seal at b3.")
   _ = session.answer("stay")
@@ -469,7 +468,7 @@ test "after the ending, the map and the help say that the game is over" {
 }
 
 test "a person's turn that ended the chase is taken back alone" {
-  start = game.seal_to_move(pack_of(["#"], 40), pod_at("m1", "m2", "m3"), square("a40"))
+  start = seal_to_move(pack_of(["#"], 40), pod_at("m1", "m2", "m3"), square("a40"))
   var session = session_at(start, :seal)
   expect session.answer("e").ends_with([story.ending_line(:shore), game_over])
   expect session.answer("undo")[0] == "Took back 1 turn."

@@ -1,8 +1,10 @@
-// Lets tests draw their ice: # is flat, : is weak, ^ is a ridge, and anything else is water.
+// Lets tests set up a position. In a sketch of the ice, # is flat, : is weak, ^ is a ridge, and
+// anything else is water.
 import random { Rng }
+import ./game { Game }
 import ./geometry { Square, parse_square }
 import ./ice { Ice, Pack }
-import ./pod { Orca, Pod }
+import ./pod { FullBreath, Orca, Pod }
 
 pub fn square(name: Str) -> Square { parse_square(name) else panic("not a square: {name}") }
 
@@ -38,6 +40,16 @@ pub fn floe_count(pack: Pack) -> Int {
 
 pub fn pod_at(x: Str, y: Str, z: Str) -> Pod {
   [Orca { at: square(x) }, Orca { at: square(y) }, Orca { at: square(z) }]
+}
+
+pub fn seal_to_move(
+  take pack: Pack,
+  orcas: Pod,
+  seal_at: Square,
+  round: Int = 1,
+  full_breath: FullBreath = 6,
+) -> Game {
+  game.skip_to_seal(Game.new(pack, orcas, seal_at, full_breath), round)
 }
 
 pub fn pick<T: Copy>(edit rng: Rng, items: [T]) -> T { rng.choice(items) else panic("no choice") }

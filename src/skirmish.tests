@@ -1,13 +1,14 @@
-// Lets tests draw close fights, and find out by playing them whether one wave can sink the seal.
-// The search plays on the plain model, and uses neither the game's rules nor its looking ahead.
-import random
+// Lets tests draw close fights and orders for them, and find out by playing whether one wave can
+// sink the seal. The search plays on the plain model, and uses neither the game's rules nor its
+// looking ahead.
+import random { Rng }
 import ./game { Game }
 import ./geometry { Direction, Square }
 import ./plain_turns { Chase, Deed, swells_of }
 import ./plain_waves { Swell }
-import ./pod { Orca, Order }
+import ./pod { Orca, Order, Orders }
 import ./seal { Move }
-import ./sketch { pick, ragged_ice }
+import ./sketch { pick, ragged_ice, seal_to_move }
 
 // Three swims stand for all swims. A swimmer matters only for the square that it takes, and the
 // others can't take more than two.
@@ -88,5 +89,28 @@ pub fn draw(seed: u64) -> Game {
   // In half of the fights, the thaw is about to reach the seal or the ice beside it.
   thaw_rounds = (seal_at.column + rng.between(0, 2)) / game.thaw_speed
   round = pick(edit rng, [1, game.thaw_round - 1 + thaw_rounds])
-  game.seal_to_move(pack, orcas, seal_at, round, full_breath)
+  seal_to_move(pack, orcas, seal_at, round, full_breath)
+}
+
+// Mostly runs that end level with `goal`, so that waves often combine. Some of them are illegal.
+fn draw_order(edit rng: Rng, orca: Orca, heading: Direction, goal: Square) -> Order {
+  if orca.long_run is not none and rng.chance(0.7) { return :carry_on }
+  match rng.below(12) {
+    0..=1 => :breathe
+    2 => :swim(pick(edit rng, orca.at.squares_within(6)))
+    3 => :carry_on
+    4..=6 => :run(pick(edit rng, Direction.all), rng.between(1, 7))
+    else => :run(heading, goal.along(heading) - orca.at.along(heading))
+  }
+}
+
+pub fn draw_orders(edit rng: Rng, game: Game) -> Orders {
+  leader = pick(edit rng, game.pod).at
+  heading = Direction.all.max_by(way => game.seal.along(way) - leader.along(way))
+    else panic("there are four directions")
+
+  goal = leader.step(heading, rng.between(2, 3))
+  var orders = pod.all_breathe
+  for index, orca in game.pod { orders[index] = draw_order(edit rng, orca, heading, goal) }
+  orders
 }
