@@ -30,7 +30,7 @@ fn print_lines(lines: [Text]) {
   for line in lines { Console.print(line) }
 }
 
-fn main() -> u8 {
+pub fn main() -> u8 {
   // If the program picks the seed, the seal has a safe answer to the computer's opening.
   claim before Session.new(first, _) {
     any cli.read<Options>(_, _, _, _, _) returned given {

@@ -2,8 +2,7 @@
 import server/scenarios {
   becomes_true, check_concurrent, main_host, read_file, run_command, start_command, write_file,
 }
-
-fn with_program(scene: fn()) { scenarios.run(main, autostart: false, scene) }
+import ./program { expect_screen, with_program }
 
 test "each line is answered as it arrives" with scenarios {
   with_program(() => {
@@ -235,33 +234,13 @@ test "a refused load prints only its reason" with scenarios {
   })
 }
 
-const undo_and_redo: Str = embed "../test/screens/undo_and_redo.txt"
-const long_run_saved: Str = embed "../test/screens/long_run_saved.txt"
-const long_run_loaded: Str = embed "../test/screens/long_run_loaded.txt"
-const lost_game_loaded: Str = embed "../test/screens/lost_game_loaded.txt"
-const save_names: Str = embed "../test/screens/save_names.txt"
-const breath_2: Str = embed "../test/screens/breath_2.txt"
-const breath_3: Str = embed "../test/screens/breath_3.txt"
-const breath_4: Str = embed "../test/screens/breath_4.txt"
-const breath_5: Str = embed "../test/screens/breath_5.txt"
-const breath_6: Str = embed "../test/screens/breath_6.txt"
-const side_saved: Str = embed "../test/screens/side_saved.txt"
-const side_loaded: Str = embed "../test/screens/side_loaded.txt"
-const side_overridden: Str = embed "../test/screens/side_overridden.txt"
-const orcas_left_behind: Str = embed "../test/screens/orcas_left_behind.txt"
-const blocked_run: Str = embed "../test/screens/blocked_run.txt"
-
-fn expect_screen(arguments: Str, input: Str, screen: Str) {
-  expect run_command(arguments, input: input) == scenarios.CommandResult { stdout: screen }
-}
-
 test "a splash is taken back and put back, and then another move is tried" with scenarios {
   with_program(() => {
     expect_screen(
       "--play both --seed 7",
       "undo\nxyz swim f3 g3 h3\nstay\nxyz run e 2\ne\nhint\nundo\nundo\n"
         + "redo\nredo\nredo\nundo\nundo\ng7\nredo\nmoves\n",
-      undo_and_redo,
+      "undo_and_redo.txt",
     )
   })
 }
@@ -271,12 +250,12 @@ test "long runs last through undo, redo, a save and a load" with scenarios {
     expect_screen(
       "--play both --seed 4",
       "xyz swim i1 j1 k1\ne\nyz run e 5\nstay\nwait\nundo\nx run e 7\nredo\nundo\nSAVE Long-Run\nquit\n",
-      long_run_saved,
+      "long_run_saved.txt",
     )
     expect_screen(
       "--play both --load Long-Run.floe",
       "wait\nmoves\nundo\nundo\nundo\nmoves\n",
-      long_run_loaded,
+      "long_run_loaded.txt",
     )
   })
 }
@@ -290,7 +269,7 @@ test "an edited record of a lost game loads, and the seal's move is taken back" 
     expect_screen(
       "--play seal --load games/lost.txt",
       "auto\nmoves\nundo\nundo\nredo\nmap\n",
-      lost_game_loaded,
+      "lost_game_loaded.txt",
     )
   })
 }
@@ -298,15 +277,15 @@ test "an edited record of a lost game loads, and the seal's move is taken back" 
 test "an old save takes the side that's given, and the next save keeps it" with scenarios {
   with_program(() => {
     write_file("old.floe", "seed 7 breath 4\nxyz swim f3 g3 h3\nw\n")
-    expect_screen("--play orcas --load old.floe", "save night\nquit\n", side_saved)
-    expect_screen("--load night.floe", "moves\nundo\n", side_loaded)
+    expect_screen("--play orcas --load old.floe", "save night\nquit\n", "side_saved.txt")
+    expect_screen("--load night.floe", "moves\nundo\n", "side_loaded.txt")
   })
 }
 
 test "--play wins over a save's own side" with scenarios {
   with_program(() => {
     write_file("two.floe", "seed 7\n\n  PLAY Both\nxyz swim f3 g3 h3\nw\n")
-    expect_screen("--play orcas --load two.floe", "undo\nmoves\n", side_overridden)
+    expect_screen("--play orcas --load two.floe", "undo\nmoves\n", "side_overridden.txt")
   })
 }
 
@@ -336,7 +315,7 @@ test "a save needs a good name that no folder has" with scenarios {
     expect_screen(
       "--play both --seed 7",
       "save\nsave ../up\nsave two words\nsave {longest}a\nsave taken\nsave {longest}\nmoves\n",
-      save_names,
+      "save_names.txt",
     )
   })
 }
@@ -361,7 +340,7 @@ test "with a breath of 4, an orca can't run 5, and breathes back up to 4" with s
     expect_screen(
       "--play both --seed 7 --breath 4",
       "x run e 5\nx run e 3\nstay\nx run w 2\nx breathe\n",
-      breath_4,
+      "breath_4.txt",
     )
   })
 }
@@ -372,7 +351,7 @@ test "with a breath of 3, there are no long runs, but short ones still sink the 
     expect_screen(
       "--play both --seed 7 --breath 3",
       "x run e 4\nxyz swim f3 g3 h3\nstay\nxyz run e 2\n",
-      breath_3,
+      "breath_3.txt",
     )
   })
 }
@@ -382,15 +361,15 @@ test "with a breath of 5, a long run can take it all" with scenarios {
     expect_screen(
       "--play both --seed 4 --breath 5",
       "xyz swim i1 j1 k1\ne\nyz run e 6\nyz run e 5\nee\nwait\nstay\nwait\n",
-      breath_5,
+      "breath_5.txt",
     )
   })
 }
 
 test "with a breath of 2, the warning leaves out what only a longer run could sink" with scenarios {
   with_program(() => {
-    expect_screen("--play both --seed 23 --breath 2", "xyz swim f2 g2 h2\n", breath_2)
-    expect_screen("--play both --seed 23 --breath 6", "xyz swim f2 g2 h2\n", breath_6)
+    expect_screen("--play both --seed 23 --breath 2", "xyz swim f2 g2 h2\n", "breath_2.txt")
+    expect_screen("--play both --seed 23 --breath 6", "xyz swim f2 g2 h2\n", "breath_6.txt")
   })
 }
 
@@ -429,7 +408,7 @@ test "orcas with a breath of 2 are offered a run of 2, and can be found on their
     expect_screen(
       "--play both --seed 40 --breath 2",
       "wait\nee\nwait\nee\nwait\nee\nmap x\nmap\ny swim g2\nMAP Y\n",
-      orcas_left_behind,
+      "orcas_left_behind.txt",
     )
   })
 }
@@ -439,16 +418,10 @@ test "a long run is marked once a drift blocks it, and the orca then only breath
     expect_screen(
       "--play both --seed 1",
       "x swim a2\nstay\nx swim a7\nstay\nx swim a12\nstay\nx run s 4\ndrift\nmap x\nwait\n",
-      blocked_run,
+      "blocked_run.txt",
     )
   })
 }
-
-const tries: Str = embed "../test/screens/tries.txt"
-const shore: Str = embed "../test/screens/shore.txt"
-const thaw: Str = embed "../test/screens/thaw.txt"
-const orders_refused: Str = embed "../test/screens/orders_refused.txt"
-const moves_refused: Str = embed "../test/screens/moves_refused.txt"
 
 test "either side can try its moves, and none of them is recorded" with scenarios {
   with_program(() => {
@@ -456,7 +429,7 @@ test "either side can try its moves, and none of them is recorded" with scenario
       "--play both --seed 7",
       "xyz swim f3 g3 h3\ntry ww\ntry drift\nstay\n"
         + "TRY  xyz run e 2\ntry x run e 2\ntry xyz run e 3\ntry\nmoves\n",
-      tries,
+      "tries.txt",
     )
   })
 }
@@ -469,7 +442,7 @@ test "the seal drifts until it's jammed, goes ashore, and the won game is saved"
     expect_screen(
       "--load near.floe",
       "drift\nwait\ndrift\ntry e\ne\ntry e\nmap  z\nSAVE\tWon\nundo\n",
-      shore,
+      "shore.txt",
     )
     expect read_file("Won.floe") == near.replace("wait", "xyz breathe") + "drift\nxyz breathe\ne\n"
   })
@@ -478,7 +451,7 @@ test "the seal drifts until it's jammed, goes ashore, and the won game is saved"
 test "the thaw is announced, and takes a seal that never moves" with scenarios {
   with_program(() => {
     write_file("late.floe", "seed 7\nplay both\nwait\n" + "stay\nwait\n".repeat(29))
-    expect_screen("--load late.floe", "stay\nwait\n".repeat(4) + "stay\n", thaw)
+    expect_screen("--load late.floe", "stay\nwait\n".repeat(4) + "stay\n", "thaw.txt")
   })
 }
 
@@ -488,7 +461,7 @@ test "each of the orcas' refused lines has its reason, and none is recorded" wit
       "--play both --seed 7 --breath 2",
       "x swim d7\ny swim g6\nx run e 1\nx run e 3\nx run w 2\nx swim f2, y swim f2\n"
         + "x run e\nxy swim f4\nx breathe, xy run e 2\nee\nmoves\n",
-      orders_refused,
+      "orders_refused.txt",
     )
   })
 }
@@ -499,7 +472,7 @@ test "each of the seal's refused lines has its reason, even if it's nearly a com
     expect_screen(
       "--play both --seed 24",
       "wait\neee\ng11\nee\nww\nwait\nw\nx breathe\nmap xy\nsaved\ntry save a\nundo 2\nmoves\n",
-      moves_refused,
+      "moves_refused.txt",
     )
   })
 }

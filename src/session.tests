@@ -5,16 +5,7 @@ import ./layout
 import ./plain_turns { Chase }
 import ./plain_waves
 import ./skirmish
-
-const game_over = "Game over. (undo | moves | save NAME | quit)"
-
-fn session_at(position: Game, players: Players) -> Session {
-  Session.new(record.starting_at(position), players)
-}
-
-fn small_game() -> Game {
-  Game.new(pack_of(["", ".....#:##"]), pod_at("a1", "b1", "c1"), square("b6"))
-}
+import ./typing { after_typing, game_over, session_at, small_game }
 
 test "a wave's work is told, and a splash ends the chase" {
   var session = session_at(small_game(), :both)
@@ -206,13 +197,6 @@ test "a seal that's lost to the thaw is told so" {
   var lines = List<Text>()
   while session.game().ending() is none { lines = session.answer("wait") }
   expect lines[..2].join(" ") == "The seal lies still. The thaw melts the ice under it."
-}
-
-// Types the lines, which slashes separate, in a game of two people. Returns the last answer too.
-fn after_typing(seed: u64, typed: Str) -> (Session, List<Text>) {
-  var session = Session.new(Record.new(seed), :both), lines = List<Text>()
-  for line in typed.split('/') { lines = session.answer(line) }
-  (session, lines)
 }
 
 fn warning_after(seed: u64, typed: Str) -> Text {
