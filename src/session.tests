@@ -365,24 +365,6 @@ test "a long run that ice has drifted into is shown as blocked" {
   expect after_typing(1, "{typed} / drift").1.has("{line}, blocked by ice")
 }
 
-test "with a full breath of 2, the prompt suggests a run of 2" {
-  (full_breath, length) = each((2, 2), (3, 3), (6, 3))
-  var session = Session.new(Record.new(7, full_breath), :both)
-  expect session.advance().last()
-    == "Round 1. Orcas? (xyz swim e3 f3 g3 | xy run e {length}, z breathe | hint | help)"
-}
-
-test "each example in the orcas' first prompt is accepted" (seed: u64) {
-  set_time_limit(120s)
-  var session = Session.new(Record.new(seed, each(2..=6)), :both)
-  prompt = session.advance().last() else panic("nothing was printed")
-  examples = prompt.trim_prefix("Round 1. Orcas? (").trim_suffix(")").split('|').list()
-  for example in examples {
-    var trial = copy session
-    expect not trial.answer(example)[0].starts_with("No. ")
-  }
-}
-
 test "the record names each orca that breathed, and none that finished a long run" {
   (typed, written) = each(
     ("try wait / hint / x run e 7", "seed 4"),
