@@ -24,7 +24,7 @@ pub type Session {
 
 pub fn Session.new(take record: Record, players: Players) -> Session { Session { record, players } }
 
-fn Session.game(self) -> read Game { @record.game() }
+pub fn Session.game(self) -> read Game { @record.game() }
 
 // People stay on after the ending, since they may want to take it back.
 pub fn Session.is_over(self) -> Bool {
