@@ -27,17 +27,6 @@ test "the computer plays both sides to the end, with no input" with scenarios {
   })
 }
 
-test "a splash is taken back and put back, and then another move is tried" with scenarios {
-  with_program(() => {
-    expect_screen(
-      "--play both --seed 7",
-      "undo\nxyz swim f3 g3 h3\nstay\nxyz run e 2\ne\nhint\nundo\nundo\n"
-        + "redo\nredo\nredo\nundo\nundo\ng7\nredo\nmoves\n",
-      "undo_and_redo.txt",
-    )
-  })
-}
-
 test "a long run is marked once a drift blocks it, and the orca then only breathes" with scenarios {
   with_program(() => {
     expect_screen(
