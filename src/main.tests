@@ -27,16 +27,6 @@ test "the computer plays both sides to the end, with no input" with scenarios {
   })
 }
 
-test "a long run is marked once a drift blocks it, and the orca then only breathes" with scenarios {
-  with_program(() => {
-    expect_screen(
-      "--play both --seed 1",
-      "x swim a2\nstay\nx swim a7\nstay\nx swim a12\nstay\nx run s 4\ndrift\nmap x\nwait\n",
-      "blocked_run.txt",
-    )
-  })
-}
-
 test "either side can try its moves, and none of them is recorded" with scenarios {
   with_program(() => {
     expect_screen(

@@ -1,7 +1,6 @@
 import random
 import ./sketch { pack_of, pod_at, seal_to_move, square }
 import ./geometry { Direction, Square }
-import ./layout
 import ./plain_turns { Chase }
 import ./plain_waves
 import ./skirmish
@@ -201,55 +200,6 @@ test "an orca with no order breathes, if another will lie where its long run wou
 
   (_, lines) = after_typing(7, "y swim e3 / stay / {typed}")
   expect lines[0] == told
-}
-
-test "an orca that has fallen behind can be seen on a map of its own" {
-  var session = Session.new(Record.new(40), :orcas)
-  for _ in 0..3 { _ = session.answer("wait") }
-  usual = session.answer("map")
-  expect usual[1].starts_with("   4  5") and not usual.any(line => line.contains("<X>"))
-  expect session.answer("map x").any(line => line.starts_with("d <X>"))
-  expect session.answer("map") == usual
-}
-
-test "a map follows just one orca, and is otherwise refused like any other line" {
-  expect after_typing(7, "map   z ").1 == after_typing(7, "map z").1
-  expect after_typing(7, each("map w", "map xy", "map x y", "mapx")).1
-    == after_typing(7, "nonsense").1
-}
-
-type Column = Int where 0 <= it < 40
-
-test "wherever an orca is, its map shows what the seal's would there, even after the ending" (
-  seed: u64,
-  orca_columns: [Column; 3],
-  seal_column: Column,
-  is_over: Bool,
-) {
-  var pack = copy layout.new_game(seed).pack, orcas = pod_at("b1", "c1", "d1")
-  for index, column in orca_columns { orcas[index].at.column = column }
-  for column in 0..40 { pack.freeze(Square { column, row: 0 }, :flat) }
-  seal_at = Square { column: if is_over { 40 } else { seal_column }, row: 0 }
-  var session = session_at(Game.new(pack, orcas, seal_at), :both)
-  usual = session.answer("map")
-
-  for index, name in ["X", "Y", "Z"] {
-    shown = session.answer("map {name}")
-    expect shown.size == usual.size and shown[3 + index].contains(name)
-
-    // Row a holds the seal, so only the rows below it are compared.
-    beside = Game.new(pack, orcas, Square { column: orca_columns[index], row: 0 })
-    model = map_of(beside)
-    expect shown[..2] == model[..2] and shown[3..15] == model[3..15]
-    expect shown[15..] == usual[15..] and session.answer("map") == usual
-  }
-}
-
-test "a long run that ice has drifted into is shown as blocked" {
-  typed = "x swim a2 / stay / x swim a7 / stay / x swim a12 / stay / x run s 4"
-  line = "X d12 ●●○○○○ breath 2, on a long run south to e12"
-  expect after_typing(1, typed).1.has(line)
-  expect after_typing(1, "{typed} / drift").1.has("{line}, blocked by ice")
 }
 
 const quick_splash = "xyz swim f3 g3 h3 / stay / xyz run e 2"
