@@ -1,10 +1,64 @@
 import random
-import ./sketch { pack_of, pod_at, seal_to_move, square }
-import ./geometry { Direction, Square }
+import server/scenarios { write_file }
+import ./geometry { Direction }
 import ./plain_turns { Chase }
 import ./plain_waves
+import ./program { expect_screen, with_program }
+import ./sketch { pack_of, pod_at, seal_to_move, square }
 import ./skirmish
 import ./typing { after_typing, game_over, session_at, small_game }
+
+// ---- Taking turns ----
+
+test "the sides take turns" {
+  var session = session_at(small_game(), :both)
+  expect session.answer("wait").any(line => line.starts_with("Round 1. Seal?"))
+  lines = session.answer("ee")
+  expect lines[0] == "The seal shifts to b8."
+  expect lines.any(line => line.starts_with("Round 2. Orcas?"))
+}
+
+test "the computer takes the side that nobody plays" {
+  (players, question) = each((Players.seal, "Seal?"), (Players.orcas, "Orcas?"))
+  var session = Session.new(Record.new(1), players)
+  expect session.advance().any(line => line.starts_with("Round 1. {question}"))
+  expect session.answer("wait").any(line => line.starts_with("Round 2. {question}"))
+}
+
+test "on level ice, steps are taken just when there are one or two, however they're spelled" (
+  first: Direction,
+  rest: List<Direction>,
+) {
+  steps = [first] + rest
+  start = seal_to_move(pack_of(["#####"; 5]), pod_at("m1", "m2", "m3"), square("c3"))
+  var session = session_at(start, :both), to = start.seal
+  for direction in steps { to = plain_waves.ahead(to, direction) }
+
+  words = steps.map(step => step.name)
+  initials = words.map(word => word[..1])
+  _ = session.answer(each(initials.join(""), initials.join(" "), words.join(" ")))
+  if steps.size <= 2 {
+    expect session.game().seal == to and session.game().to_move == :orcas
+  } else {
+    expect session.game() == start
+  }
+}
+
+test "an orca with no order breathes, if another will lie where its long run would end" {
+  (typed, told) = each(
+    ("x run e 4, y swim d5 / stay / wait", "X breathes, Y breathes and Z breathes."),
+    ("x run e 4 / stay / y swim d5", "X breathes, Y swims to d5 and Z breathes."),
+    (
+      "x run e 4, y swim d5 / stay / y swim d3",
+      "X finishes its long run, Y swims to d3 and Z breathes.",
+    ),
+  )
+
+  (_, lines) = after_typing(7, "y swim e3 / stay / {typed}")
+  expect lines[0] == told
+}
+
+// ---- How a turn is told ----
 
 test "a wave's work is told, and a splash ends the chase" {
   var session = session_at(small_game(), :both)
@@ -87,13 +141,7 @@ test "the orcas' turn is told as it went in the plain model" (seed: u64) {
   }
 }
 
-test "the sides take turns" {
-  var session = session_at(small_game(), :both)
-  expect session.answer("wait").any(line => line.starts_with("Round 1. Seal?"))
-  lines = session.answer("ee")
-  expect lines[0] == "The seal shifts to b8."
-  expect lines.any(line => line.starts_with("Round 2. Orcas?"))
-}
+// ---- Refused lines ----
 
 test "a refused line says why, and costs nothing" {
   (line, reason) = each(
@@ -116,31 +164,38 @@ test "a line of more than two steps is refused, even if it ends in the seal's re
     == ["No. The seal can go only two steps in a turn."]
 }
 
-test "on level ice, steps are taken just when there are one or two, however they're spelled" (
-  first: Direction,
-  rest: List<Direction>,
-) {
-  steps = [first] + rest
-  start = seal_to_move(pack_of(["#####"; 5]), pod_at("m1", "m2", "m3"), square("c3"))
-  var session = session_at(start, :both), to = start.seal
-  for direction in steps { to = plain_waves.ahead(to, direction) }
-
-  words = steps.map(step => step.name)
-  initials = words.map(word => word[..1])
-  _ = session.answer(each(initials.join(""), initials.join(" "), words.join(" ")))
-  if steps.size <= 2 {
-    expect session.game().seal == to and session.game().to_move == :orcas
-  } else {
-    expect session.game() == start
-  }
+test "any line gets an answer, and a refusal changes nothing" (line: Text, is_seal: Bool) {
+  var session = session_at(small_game(), :both)
+  if is_seal { _ = session.answer("wait") }
+  before = copy session.game()
+  lines = session.answer(line)
+  expect session.is_over() or not lines.is_empty()
+  if lines.any(text => text.starts_with("No. ")) { expect session.game() == before }
 }
 
-test "the computer takes the side that nobody plays" {
-  (players, question) = each((Players.seal, "Seal?"), (Players.orcas, "Orcas?"))
-  var session = Session.new(Record.new(1), players)
-  expect session.advance().any(line => line.starts_with("Round 1. {question}"))
-  expect session.answer("wait").any(line => line.starts_with("Round 2. {question}"))
+test "each of the orcas' refused lines has its reason, and none is recorded" with scenarios {
+  with_program(() => {
+    expect_screen(
+      "--play both --seed 7 --breath 2",
+      "x swim d7\ny swim g6\nx run e 1\nx run e 3\nx run w 2\nx swim f2, y swim f2\n"
+        + "x run e\nxy swim f4\nx breathe, xy run e 2\nee\nmoves\n",
+      "orders_refused.txt",
+    )
+  })
 }
+
+test "each of the seal's refused lines has its reason, even if it's nearly a command"
+    with scenarios {
+  with_program(() => {
+    expect_screen(
+      "--play both --seed 24",
+      "wait\neee\ng11\nee\nww\nwait\nw\nx breathe\nmap xy\nsaved\ntry save a\nundo 2\nmoves\n",
+      "moves_refused.txt",
+    )
+  })
+}
+
+// ---- hint, auto and try ----
 
 test "typing the hint does what auto does" {
   var session = Session.new(Record.new(2), :both)
@@ -172,14 +227,18 @@ test "try tells and draws a move as playing it would" {
   expect tried.starts_with(played[..played.size - 1] + ["{verdict} Nothing has moved yet."])
 }
 
-test "any line gets an answer, and a refusal changes nothing" (line: Text, is_seal: Bool) {
-  var session = session_at(small_game(), :both)
-  if is_seal { _ = session.answer("wait") }
-  before = copy session.game()
-  lines = session.answer(line)
-  expect session.is_over() or not lines.is_empty()
-  if lines.any(text => text.starts_with("No. ")) { expect session.game() == before }
+test "either side can try its moves, and none of them is recorded" with scenarios {
+  with_program(() => {
+    expect_screen(
+      "--play both --seed 7",
+      "xyz swim f3 g3 h3\ntry ww\ntry drift\nstay\n"
+        + "TRY  xyz run e 2\ntry x run e 2\ntry xyz run e 3\ntry\nmoves\n",
+      "tries.txt",
+    )
+  })
 }
+
+// ---- The ending ----
 
 test "a seal that's lost to the thaw is told so" {
   var session = session_at(small_game(), :both)
@@ -188,18 +247,11 @@ test "a seal that's lost to the thaw is told so" {
   expect lines[..2].join(" ") == "The seal lies still. The thaw melts the ice under it."
 }
 
-test "an orca with no order breathes, if another will lie where its long run would end" {
-  (typed, told) = each(
-    ("x run e 4, y swim d5 / stay / wait", "X breathes, Y breathes and Z breathes."),
-    ("x run e 4 / stay / y swim d5", "X breathes, Y swims to d5 and Z breathes."),
-    (
-      "x run e 4, y swim d5 / stay / y swim d3",
-      "X finishes its long run, Y swims to d3 and Z breathes.",
-    ),
-  )
-
-  (_, lines) = after_typing(7, "y swim e3 / stay / {typed}")
-  expect lines[0] == told
+test "the thaw is announced, and takes a seal that never moves" with scenarios {
+  with_program(() => {
+    write_file("late.floe", "seed 7\nplay both\nwait\n" + "stay\nwait\n".repeat(29))
+    expect_screen("--load late.floe", "stay\nwait\n".repeat(4) + "stay\n", "thaw.txt")
+  })
 }
 
 const quick_splash = "xyz swim f3 g3 h3 / stay / xyz run e 2"
