@@ -1,162 +1,154 @@
 # Waves Against the Floe
 
-A turn-based skirmish for the terminal. Three orcas line up to make waves, and a seal crosses the
-breaking ice toward the shore. Play either side against the computer, or against a friend.
+This is a turn-based game for the terminal. A seal has to cross the breaking ice to the shore in the
+east, while three orcas line up to make waves that will wash it into the sea. You can play either
+side against the computer, or play against a friend.
 
-    stet build                        # writes tmp/main
-    tmp/main                          # you are the seal
-    tmp/main --play orcas --seed 7    # you steer the orcas, on a sea that you can play again
-    tmp/main --play both              # two people at one keyboard
-    tmp/main --play neither           # the computer plays a whole game
-    tmp/main --breath 3               # handicap the orcas, with any --play
-    tmp/main --load night.floe        # resume a saved game, on the side that you were playing
+## A first game
+Build the program, and start as the seal against the computer:
 
-It reads and prints whole lines of UTF-8. Type `help` for the rules, which are in
-[src/help.txt](src/help.txt). `try MOVE` shows what a move would do, `hint` gives the computer's
-choice, and `auto` plays it. The map follows the seal, and `map x`, `map y` or `map z` shows it once
-around that orca.
+    stet build
+    tmp/main --seed 7
 
-`undo` takes back your latest turn, even after the ending, and `redo` reverses that. `moves` prints
-the record, which is the seed and then a line for each turn. `save night` writes it to night.floe in
-the current folder. You can edit that file, and write its turns in any way that the prompt accepts.
-A save keeps your side in a second line, `play orcas` or `play both`, and one without that line
-gives you the seal. A `--play` that's given with `--load` wins, and is what the next save keeps.
-
-`--breath N`, from 2 to 6, sets the orcas' full breath for the whole chase: they start with N, and
-breathe back up to N. Without it, that's 6. A seed's sea is the same, and runs cost the same, so
-with 2 or 3 there are no long runs. The record keeps a handicap in its first line, as in
-`seed 7 breath 4`, so `--load` takes neither `--breath` nor `--seed`.
-
-Without `--seed` or `--load`, the program picks the seed. Whatever `--play` is, it passes over any
-seed on which the computer's opening, at this chase's full breath, leaves the seal no move that's
-safe from one wave. A drift counts as a move. Only the computer's opening counts, so a person who
-steers the orcas may still find one that leaves no way out. A seed that's given or loaded keeps its
-sea, however hopeless.
-
-With `--play both --seed 7`, type `xyz swim f3 g3 h3` for the orcas, `stay` for the seal, and then
-`xyz run e 2`:
+The orcas move first, and then it's your turn:
 
 ```text
-Round 2. Orcas? (xyz swim e3 f3 g3 | xy run e 3, z breathe | hint | help)
-X runs 2 east, Y runs 2 east and Z runs 2 east.
-X, Y and Z send a wave of height 3 east. It washes the seal 2 squares along and cracks 1 weak line.
+Waves Against the Floe, seed 7.
+Orcas X, Y and Z hunt the seal, @, as it flees east. Type help for the rules.
+X swims to f3, Y swims to g3 and Z swims to h3.
 
    1  2  3  4  5  6  7  8  9 10 11 12 13 14 15 16 17 18 19 20 21 22 23 24
 a  ·  ·  ·  ·  ·  ·  ·  · ███ ·  ·  ·  ·  ·  ·  ·  ·  ·  ·  ·  ·  ·  ·  ·  a
 b  ·  ·  ·  ·  ·  ·  · █████████ ·  ·  ·  ·  ·  ·  ·  ·  ·  ·  ·  ·  ·  ·  b
 c  ·  ·  ·  ·  ·  ·  ·  · ███ ·  ·  ·  ·  · ███░░░██████ ·  ·  ·  ·  ·  ·  c
 d  ·  ·  ·  ·  ·  ·  ·  ·  ·  ·  ·  ·  · ██████░░░█████████ ·  · ██████░░░ d
-e  ·  ·  ·  ·  ·  · ██████ · █████████ · ███/^\░░░█████████ · ██████░░░░░░ e
-f  ·  ·  ·  · <X>█████████ ·  · ██████ ·  · ███░░░███/^\ ·  · ███/^\░░░███ f
-g  ·  ·  ·  · <Y>████████████*@*███/^\ ·  ·  ·  ·  ·  ·  ·  · ██████░░░███ g
-h  ·  ·  ·  · <Z>████████████ · ██████ ·  ·  ·  ·  ·  ·  ·  · ██████░░░███ h
-i  ·  ·  ·  ·  ·  · █████████ · ██████ ·  · ███░░░██████ ·  ·  · ███░░░███ i
+e  ·  ·  ·  ·  ·  · ██████░░░█████████ · ███/^\░░░█████████ · ██████░░░░░░ e
+f  ·  · <X> ·  · █████████░░░░░░██████ ·  · ███░░░███/^\ ·  · ███/^\░░░███ f
+g  ·  · <Y> ·  · ███████@████░░░███/^\ ·  ·  ·  ·  ·  ·  ·  · ██████░░░███ g
+h  ·  · <Z> ·  · ████████████░░░██████ ·  ·  ·  ·  ·  ·  ·  · ██████░░░███ h
+i  ·  ·  ·  ·  ·  · █████████░░░██████ ·  · ███░░░██████ ·  ·  · ███░░░███ i
 j  ·  ·  ·  ·  ·  ·  ·  ·  ·  ·  ·  ·  · ███░░░░░░██████/^\ ·  ·  ·  ·  ·  j
 k  ·  ·  ·  ·  ·  ·  ·  ·  ·  ·  ·  ·  ·  · ░░░█████████ ·  ·  ·  ·  ·  ·  k
 l  ·  ·  ·  ·  ·  ·  ·  ·  ·  ·  ·  ·  ·  ·  ·  ·  ·  ·  ·  ·  ·  ·  ·  ·  l
 m  ·  ·  ·  ·  ·  ·  ·  ·  ·  ·  ·  ·  ·  ·  ·  ·  ·  ·  ·  ·  ·  ·  ·  ·  m
-@ g10 31 squares from the shore
-X f5  ●●●●○○ breath 4
-Y g5  ●●●●○○ breath 4
-Z h5  ●●●●○○ breath 4
-SPLASH! The seal is in the water, and the orcas have won.
-Game over. (undo | moves | save NAME | quit)
+@ g8  33 squares from the shore
+X f3  ●●●●●● breath 6
+Y g3  ●●●●●● breath 6
+Z h3  ●●●●●● breath 6
+Beware! The next wave could sink the seal at f7, e8, f8, g8, h8, i8, f9, g9, h9 and g10, or after a drift.
+Round 1. Seal? (e | ee | ne | g9 | stay | drift | hint | help)
 ```
 
+You are the `@`, at row g and column 8, and the orcas are X, Y and Z. `███` is ice, `░░░` is a weak
+line that a wave can crack, `/^\` is a ridge that gives shelter, and `·` is water.
+
+The seal can go one or two steps, as in `e` or `ne`, or it can `stay`, or `drift` east on its floe.
+"Beware!" names the moves that one wave could punish, and your own square is among them. Type `stay`
+to see why:
+
+```text
+The seal lies still.
+X runs 2 east, Y runs 2 east and Z runs 2 east.
+X, Y and Z send a wave of height 3 east. It washes the seal 2 squares along and cracks 1 weak line.
+```
+
+That's a splash, and you've lost. Type `undo` to take it back, and then `w` to step west to g7,
+which the warning left out. This time the orcas only rest:
+
+```text
+The seal shifts to g7.
+X breathes, Y breathes and Z breathes.
+```
+
+Keep heading east when it's safe. From round 31, a thaw melts the ice from the west.
+
+## How to play
+Type one line at a time. `help` prints the full rules, which are also in
+[src/help.txt](src/help.txt). Your terminal has to show UTF-8.
+
+The orcas take all their orders on one line. `xyz swim f3 g3 h3` lines them up, `xyz run e 2` sends
+them two squares east to raise a wave, and `z breathe` gets back the breath that Z's runs have cost.
+Orcas that finish their runs side by side, facing the same way, raise one higher wave.
+
+| Command | What it does |
+|-|-|
+| `try MOVE` | It shows what a move would do, without making it. |
+| `hint`, `auto` | They show the computer's choice, or play it for you. |
+| `undo`, `redo` | They take back your latest turn, even after the ending, or put it back. |
+| `map`, `map x` | They show the sea around the seal, or around orca X. Y and Z work too. |
+| `moves` | It prints the record, which is the seed and then a line for each turn. |
+| `save night` | It writes the record and your side to night.floe, in the current folder. You can edit that file. |
+| `quit` | It stops the game. |
+
+| Option | What it does |
+|-|-|
+| `--play SIDE` | You play the `seal`, the `orcas`, `both` or `neither`, and the computer takes the rest. Without it, you're the seal. |
+| `--seed N` | The same seed always lays out the same sea. |
+| `--breath N` | It handicaps the orcas with a full breath of N, from 2 to 6. Without it, that's 6. Runs cost the same, so with 2 or 3 there are no long runs. |
+| `--load night.floe` | It resumes a save on the side that you were playing, unless you give `--play`. A save has its own seed and breath, so you can't give those. |
+
+With no seed and no save, the program picks a seed on which the seal has a safe answer to the
+computer's opening. A person who steers the orcas may still find an opening that leaves no way out.
+
+## Known limits
+- Two waves in one turn get no warning, and the computer may overlook them on either side.
+- The computer can leave an orca under the ice for many turns.
+- A save that's cut short in copying can load as a different game.
+- The computer's orcas may need the thaw to beat a seal that never moves.
+
 ## What's proved
-**Orders and breath**
-- The orcas' orders are accepted just when the rules allow them, and so is a step or a leap of the
-  seal's. No two orcas ever share a square.
-- No run is accepted that's longer than the orca's breath. It costs its length, and the orca goes
-  exactly that far, over both turns of a long run, unless the run is broken off.
-- The orcas start with their chase's full breath, and none ever has more. No turn, undo or redo
-  changes what a full breath is, and a seed lays out the same ice whatever it is.
-- An orca that stops to breathe goes back up to a full breath, or gets none if it's under the ice.
-- An orca with no order gives up its long run only if finishing it would make the turn illegal, and
-  `wait` is always a legal turn for the orcas.
-- A line that's refused leaves the game as it was, and so do `try`, `hint`, `map`, `help` and
-  `moves`. None of them forgets what could be redone.
+`stet prove` shows that these hold in every game.
 
-**Waves**
-- A turn's waves are made of the runs that its orders finish. Runs share a wave only if they end
-  side by side, facing the same way, and such runs always do. Each run is in exactly one wave, and
-  each wave strikes unless the chase has ended. None strikes after that.
-- A wave's height is 1 for each short run in it, and 2 for each long one.
-- Whether a wave sinks the seal follows the rules in `help` on reach, shelter, sliding and cracks.
-  The orcas' turn ends with the seal and the ice as its last wave left them.
+- **Moves.** The orcas' orders, and the seal's steps and leaps, are accepted just when the rules
+  allow them. No two orcas share a square. A refused line changes nothing, and nor do `try`, `hint`,
+  `map`, `help` and `moves`.
+- **Breath.** No run is longer than the orca's breath, and a run costs its length. Breathing in open
+  water restores a full breath, and no orca ever has more.
+- **Waves.** Runs share a wave just when they end in the same turn, side by side, facing the same
+  way. A wave's height, the weak lines that it cracks and whether it sinks the seal follow the rules
+  in `help`.
+- **Ice.** No wave makes ice, or takes away any but weak ice. A push never lands two pieces on one
+  square, and never splits or joins floes.
+- **The ending.** Before the thaw, the seal's own move never puts it in the water. No wave strikes
+  after the ending, and no chase lasts past round 50.
+- **The computer's orcas.** They plan only legal turns. If one wave can sink the seal, their plan
+  sinks it.
+- **Undo, redo and loading.** Afterward, the game is exactly what playing the record's turns from its
+  seed and full breath would give. A redo straight after an undo restores everything.
+- **Saving.** A save tries to write one file if its name is allowed, and none if it isn't. The
+  compiler checks that it can't change the game, and that no other command touches a file.
 
-**Ice**
-- A wave cracks just the weak lines that it reaches with a height of 2 or more, from end to end, and
-  the sea loses as many squares as those lines had.
-- No wave, and no turn of the orcas', makes any ice or loses any but weak ice. A ridge may become
-  flat. This counts the squares of each kind, and doesn't say where they end up.
-- Each one-square push leaves every piece of ice as it was, lands no two on one square, and neither
-  splits a floe nor joins two.
-- A drift takes the seal one square east, and never ashore.
-- A push or a drift is jammed only if some ice, anywhere in the sea, touches the edge that it's
-  heading for. That this ice is really in the floe's way is only tested.
-- Before the thaw, the seal's own move loses no ice, and never puts it in the water. The thaw leaves
-  no ice behind its line, and no chase lasts past round 50.
+The next three depend on looking ahead, by playing the seal's move on a copy of the game. That the
+copy comes out right is only tested.
 
-**The warning and the computer**
-- "One wave" here means the only wave of its turn. Two waves in one turn can sink the seal with no
-  warning, and the computer may overlook them on either side.
-- The squares that are worked out for "Beware!" are just those where the seal could stay, step or
-  leap, and then be sunk by one wave. That goes by the ice that the thaw leaves. The warning doesn't
-  cover a square that's about to melt.
-- A drift is worked out as a danger just when the seal can make it, is still on ice after the thaw,
-  and could then be sunk by one wave. This goes by the drift as the game foresees it. That it
-  foresees it rightly is only tested.
-- The computer plans only legal turns, so never a run that's longer than an orca's breath.
-- If one wave can sink the seal, the orders that the computer plans do sink it.
-- If the seal has a move that's safe from one wave and the thaw, the computer plans such a move.
-  This is proved of the moves as the computer foresees them. That it foresees each one rightly, and
-  doesn't overlook a drift, is only tested.
-- When the program picks the seed, the seal has such a move after the opening that the computer
-  plans. It checks each seed that it draws, and draws again only after one that leaves none. This
-  too goes by the moves as the computer foresees them.
+- **The warning.** It finds just those moves after which one wave could sink the seal. It leaves out
+  a square that's about to melt.
+- **The computer's seal.** If any move is safe from one wave and the thaw, it plans such a move.
+- **A seed that the program picks.** The seal has such a move after the computer's opening, since
+  the program checks each seed that it draws.
 
-**Taking back, saving and resuming**
-- After any undo, redo or load, the record's turns are all legal, and none follows the ending. The
-  game is exactly what you'd get by playing them from the record's seed and full breath. Writing the
-  record as lines, and reading them back, is only tested.
-- An undo takes back just the latest turn of a side that a person plays, and any turns after it. It's
-  refused only if there's no such turn. A redo straight after it restores everything. Playing a turn
-  leaves nothing to redo. Which sides a person plays is only tested.
-- A save tries to write one file if its name is allowed, and none if it isn't. The compiler checks
-  that it can't change the game.
+The proofs compare the game with rules that are written out separately, mostly in src/*_rules.stet.
+They could miss a slip in the few things that both share: the size of the sea, what's on a square,
+which square is next to which, and how the chase has ended. The proofs about the record also use the
+game's own code to lay out the sea and play each turn.
 
-The proofs check the game against rules that are written out separately, mostly in src/*_rules.stet.
-Those rules borrow a few things from the game, so the proofs could miss a slip in them: the size of
-the sea, whether a square is ice, water or shore, which square is next in a direction, and how the
-chase has ended. The proofs about the record also use the game's own code to lay out the sea and to
-play each turn.
-
-## What's checked as it runs
-The proofs cover the calls that return. That the program never crashes or hangs isn't proved. Its
-arithmetic and lookups are checked as it runs, and so are whose turn it is, and that each orca stays
-at sea with a breath from 0 to 6. The limits in package.stet let it read any file, but save only to
-a name in the current folder that ends in .floe.
+That the program never crashes or hangs isn't proved. Its arithmetic and lookups are checked as it
+runs. It may read any file, but can save only to a name in the current folder that ends in .floe.
 
 ## What's only tested
-- Which ridges a wave flattens, which floes it pushes and how far, where a seal that survives ends
-  up, and just when ice is jammed. So are the order of separate waves, and that each finds the ice
-  and the seal as the one before left them. Single waves and whole fights, drawn at random, are
-  compared with a plain model that shares no logic with the game: src/plain_waves.tests and
-  src/plain_turns.tests.
-- That the warning prints what was worked out, and that the computer's plan is the one played or
-  hinted. The warning and both plans are also compared with a search of the orcas' turns, which is
-  played on the plain model.
-- That the seal always has a way to the shore, if the orcas leave it alone.
-- That the computer's moves are sensible. Against itself, it gets the seal ashore in about one game
-  of three. On seeds 1 to 150, that was 34%, and 43%, 46%, 57% and 59% with a breath of 5, 4, 3 and 2.
-- Which values `--breath` accepts, and that the chase gets the full breath that it or a save gives.
-- The seeded seas, the maps, which long runs are shown as blocked, the prompt's examples, the reading
-  of lines and the telling of each turn.
-- That every save, old or new, loads as the same chase, and that a new one keeps its side.
-- Which files are refused, and what works after the ending.
-- That a save goes to the right file, follows no link, and leaves the old save or the new one after
-  a kill, a power cut or a disk fault.
-- That a seed that's given or loaded is kept, even if it's hopeless.
-- That a seed replays a game. The compiler does check that laying out a sea and answering any line
-  but `save` use no clock, outside chance or other input.
+`stet test --scripts` tries these on examples and on games that are drawn at random. Waves and whole
+fights are compared with a plain model, in src/plain_*.tests, that shares no logic with the game.
+
+- Waves flatten the right ridges, push the right floes the right distance, and leave a surviving
+  seal in the right place. Separate waves strike in order, and ice jams just when it should.
+- The warning prints what was found, and the computer's plan is the one that's played or hinted.
+- The seal always has a way to the shore, if the orcas leave it alone.
+- The computer plays sensibly. Against itself, it gets the seal ashore in about one game of three,
+  and more often with a handicap.
+- Options and lines are read rightly, and the maps, the prompts and the telling of each turn are
+  right. So are which turns `undo` counts as yours, and what works after the ending.
+- A seed replays its game, and one that's given or loaded is kept, however hopeless.
+- Every save, old or new, loads as the same chase, a new one keeps its side, and a bad file is
+  refused.
+- A save goes to the right file and follows no link. After a kill, a power cut or a disk fault, that
+  file holds the old save or the new one.

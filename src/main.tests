@@ -26,3 +26,13 @@ test "the computer plays both sides to the end, with no input" with scenarios {
     expect result.exit_code == 0 and (last.starts_with("SHORE!") or last.starts_with("SPLASH!"))
   })
 }
+
+const readme: Str = embed "../README.md"
+
+test "README.md's first game runs as shown" with scenarios {
+  with_program(() => {
+    printed = run_command("--seed 7", input: "stay\nundo\nw\n").stdout
+    screens = readme.split_text("```text\n").list()[1..].map(rest => rest.cut_text("```").0)
+    expect screens.size == 3 and screens.all(screen => printed.contains(screen))
+  })
+}
