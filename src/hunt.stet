@@ -190,7 +190,7 @@ fn pressure(game: Game, routes: Routes) -> Int {
     open_squares += 1
 
     // A wave that wouldn't sink the seal may still do harm.
-    height = threats.all.map(threat => threat.wave.height_at(game.pack, to)).max() else 0
+    height = threats.greatest_height(to)
     value = routes.turns_from(to) * turn_value
       + exposure(game.pack, to) * exposure_value
       + height * threat_value

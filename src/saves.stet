@@ -10,8 +10,8 @@ fn is_name(name: Str) -> Bool {
     and name.bytes.all(byte => byte.is_letter() or byte.is_digit() or byte == '-')
 }
 
-// Returns the file's name.
-pub fn save(name: Str, text: Str) -> Text {
+// Returns the file's name. The text isn't made unless the name is allowed.
+pub fn save(name: Str, make_text: fn() -> Text) -> Text {
   claim io.save.calls.size
     == if 1 <= name.size <= 40
         and every byte in name.bytes { byte is 'a'..='z' | 'A'..='Z' | '0'..='9' | '-' } {
@@ -26,7 +26,7 @@ pub fn save(name: Str, text: Str) -> Text {
 
   // Because the name is data, this refuses a link, which would lead to some other file.
   file = "{name}.floe"
-  io.save("./{name}.floe", text) catch _ { fail Refusal.not_written(file) }
+  io.save("./{name}.floe", make_text()) catch _ { fail Refusal.not_written(file) }
   file
 }
 

@@ -145,7 +145,7 @@ fn Session.act(edit self, action: Action) -> List<Text> uses nothing {
 }
 
 fn Session.save(self, name: Str) -> List<Text> {
-  file = saves.save(name, save_format.file_text(@record, @players))
+  file = saves.save(name, () => save_format.file_text(@record, @players))
   ["Saved to {file}."]
 }
 

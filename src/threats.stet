@@ -245,10 +245,12 @@ pub fn Threats.new(orcas: Pod, pack: Pack) -> Threats {
   Threats { orcas, pack, all: find_threats(orcas, pack) }
 }
 
-fn would_sink(wave: Wave, pack: Pack, seal: Square) -> Bool { wave.forecast(pack, seal) is none }
+inline fn would_sink(wave: Wave, pack: Pack, seal: Square) -> Bool {
+  wave.forecast(pack, seal) is none
+}
 
 // This is false for a square with no ice, where the chase has already ended.
-pub fn Threats.can_sink(self, seal: Square) -> Bool {
+pub inline fn Threats.can_sink(self, seal: Square) -> Bool {
   claim result == pod.one_wave_can_sink(@orcas, @pack, seal)
 
   proof threats_tell_danger(self)
@@ -262,6 +264,13 @@ pub fn Threats.count_sinking(self, seal: Square) -> Size {
 
   proof threats_tell_danger(self)
   @all.count(threat => would_sink(threat.wave, @pack, seal))
+}
+
+// The height of the highest wave that could hit this square, or 0 if none could.
+pub fn Threats.greatest_height(self, square: Square) -> Int {
+  var height = 0
+  for threat in @all { height = max(height, threat.wave.height_at(@pack, square)) }
+  height
 }
 
 // From how many sides a wave of all three orcas would sink a seal on this square, if they had room.
