@@ -97,7 +97,7 @@ computer's opening. A person who steers the orcas may still find an opening that
 - The computer's orcas may need the thaw to beat a seal that never moves.
 
 ## What's proved
-`stet prove` shows that these hold in every game.
+`stet prove` shows that these hold in every game. "One wave" means the only wave of its turn.
 
 - **Moves.** The orcas' orders, and the seal's steps and leaps, are accepted just when the rules
   allow them. No two orcas share a square. A refused line changes nothing, and nor do `try`, `hint`,
@@ -107,8 +107,8 @@ computer's opening. A person who steers the orcas may still find an opening that
 - **Waves.** Runs share a wave just when they end in the same turn, side by side, facing the same
   way. A wave's height, the weak lines that it cracks and whether it sinks the seal follow the rules
   in `help`.
-- **Ice.** No wave makes ice, or takes away any but weak ice. A push never lands two pieces on one
-  square, and never splits or joins floes.
+- **Ice.** No wave adds to the amount of ice, or takes away any but weak ice. A push never lands two
+  pieces on one square, and never splits or joins floes.
 - **The ending.** Before the thaw, the seal's own move never puts it in the water. No wave strikes
   after the ending, and no chase lasts past round 50.
 - **The computer's orcas.** They plan only legal turns. If one wave can sink the seal, their plan
