@@ -7,8 +7,8 @@ import ./sketch { pack_of, pod_at, seal_to_move, square }
 import ./story
 import ./typing { after_typing, game_over, session_at }
 
-// Only this file may start a record from a position that no seed gives, so that it can't be loaded.
-// Tests get a session on such a record from `typing.session_at`.
+// Only this file may start a record from a position that no seed gives. Such a record can't be
+// loaded. Tests get a session on one from `typing.session_at`.
 pub fn starting_at(take position: Game) -> Record {
   Record { seed: 0, full_breath: position.full_breath, games: [position] }
 }
